@@ -1,0 +1,36 @@
+// What the readers of the input files have in common.
+import csv
+
+// A mistake in a file, worded for the person who has to mend it.
+pub data BadInput { message: Text }
+
+// Passes each row of a CSV file to `handle`, and adds the line number to any mistake that it finds.
+// Column names are in lower case, however the file spells them.
+pub fn each_row(text: Str, columns: [Str], handle: fn(csv.Reader) fails BadInput) {
+  {
+    var reader = csv.named_reader(text, ',')
+    reader.rename_columns(name => name.trim().lower_ascii())
+    for column in columns {
+      if not reader.names.any(name => name == column) {
+        fail BadInput { message: "the first line has to name a column \"{column}\"" }
+      }
+    }
+
+    while reader.next() {
+      handle(reader) catch e { fail BadInput { message: "line {reader.line}: {e.message}" } }
+    }
+  } catch csv.ParseError(e) {
+    fail BadInput { message: "{e}" }
+  }
+}
+
+// Returns a cell in one of the columns that `each_row` was asked for.
+pub fn cell(row: csv.Reader, column: Str) -> Str {
+  (row.get(column) else panic("each_row has checked the column")).trim()
+}
+
+pub fn tract_id(row: csv.Reader) -> Str {
+  id = cell(row, "tract")
+  if id.is_empty() { fail BadInput { message: "tract is blank" } }
+  id
+}

@@ -1,0 +1,69 @@
+const header = "tract,count,population,count_moe,population_moe\n"
+
+fn values_of(cells: Str) -> Values { read_table("{header}a,{cells}\n").tracts[0].values }
+
+fn mistake_in(text: Str) -> Text {
+  _ = read_table(text) catch e { return e.message }
+  "none"
+}
+
+test "columns are found by name, and tracts are sorted by id" {
+  table = read_table(
+    "\u{feff}Population, Tract ,name,COUNT_MOE,count\r\n90,02,B,1.5,9\r\n50, 01 ,A,4,5.0\r\n"
+  )
+  expect table.tracts.map(tract => tract.id) == ["01", "02"]
+  expect table.tracts[0].values
+    == :known(Estimate { count: 5, population: 50, count_margin: 4.0, population_margin: 0.0 })
+  expect not table.has_population_margins
+}
+
+test "a zero that's written is a zero" {
+  expect values_of("0,10,0,3")
+    == :known(Estimate { count: 0, population: 10, count_margin: 0.0, population_margin: 3.0 })
+  expect values_of("0,0,12,12") == :no_people
+  expect values_of("-,0,**,12") == :no_people
+}
+
+test "a suppressed value in any column leaves the tract without an estimate" {
+  var cells: List<Text> = ["5", "100", "3", "20"]
+  cells[each(0..4)] = each(
+    "",
+    " ",
+    "-",
+    "N",
+    "(X)",
+    "**",
+    "*****",
+    "NA",
+    "null",
+    "<5",
+    "-666666666",
+    "-666666666.0",
+    "-999999999",
+    "-222222222",
+    "-555555555",
+  )
+  expect values_of(cells.join(",")) == :suppressed
+}
+
+test "a cell that's neither a number nor a known mark is a mistake" {
+  expect mistake_in("{header}a,1O,100,3,3")
+    == `line 2: count has to be a plain number, or blank if it's suppressed, but is "1O"`
+  expect mistake_in("{header}a,,100,-3,3")
+    == `line 2: count_moe has to be from 0 to 10 billion, but is "-3"`
+  expect mistake_in("{header}a,1,1e11,3,3")
+    == `line 2: population has to be from 0 to 10 billion, but is "1e11"`
+  expect mistake_in("{header}a,1.5,100,3,3")
+    == `line 2: count has to be a whole number, but is "1.5"`
+  expect mistake_in("{header}a,101,100,3,3")
+    == "line 2: the count, 101, is more than the population, 100"
+}
+
+test "a table needs its columns, and a different id in each row" {
+  expect mistake_in("tract,count,population\na,1,2")
+    == `the first line has to name a column "count_moe"`
+  expect mistake_in(header) == "it lists no tracts"
+  expect mistake_in("{header}a,1,2,3,4\na,1,2,3,4") == "line 3: tract a is listed twice"
+  expect mistake_in("{header},1,2,3,4") == "line 2: tract is blank"
+  expect mistake_in("{header}a,1,2").contains("line 2")
+}

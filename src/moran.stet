@@ -1,0 +1,116 @@
+// Local Moran statistics, and the label that each tract earns.
+import math
+import random
+import ./correction { Chances, Level }
+import ./neighbors { Neighbors }
+import ./shuffling { Shuffles, Tally }
+
+pub data Method { shuffles: Shuffles, level: Level }
+
+// An outlier's surroundings stand out, but it isn't on their side of the overall rate.
+pub type Label = hot | cold | outlier | not_significant | no_neighbors
+
+// The test of one tract that has neighbors. Its p-value is `chances` in `Method.outcomes`.
+pub data Local { score: Int, neighbor_sum: Int, tally: Tally, chances: Chances }
+
+// Both lists have an item for each tract.
+pub data Findings { locals: List<Local?>, labels: List<Label> }
+
+// The real map counts as one of the outcomes, so that no p-value is zero.
+pub fn Method.outcomes(self) -> Chances { @shuffles + 1 }
+
+// With a tract's own score held still, its Moran's I depends only on the sum of its neighbors'. So
+// the shuffles compare those sums.
+pub fn test_map(
+  neighbors: Neighbors,
+  scores: [Int],
+  method: Method,
+  edit rng: random.Rng,
+) -> Findings {
+  require scores.size == neighbors.lists.size
+
+  claim result.labels.size == scores.size and result.locals.size == scores.size
+
+  // A tract is tested, and can be part of a cluster, only if it has neighbors.
+  claim every tract, list in neighbors.lists {
+    list.is_empty() == (result.locals[tract] is none)
+      and list.is_empty() == (result.labels[tract] == :no_neighbors)
+  }
+
+  // A hot or cold tract has passed the correction, and its own score agrees with its label.
+  claim every tract, label in result.labels {
+    if label is :hot | :cold { is_corrected(result.locals, tract, method) }
+  }
+
+  claim every tract, label in result.labels {
+    (if label == :hot { scores[tract] > 0 }) and (if label == :cold { scores[tract] < 0 })
+  }
+
+  sums = shuffling.neighbor_sums(neighbors, scores)
+  tallies = shuffling.tally(neighbors, scores, method.shuffles, edit rng)
+  locals: List<Local?> = List.filled_by(scores.size, tract => {
+    if neighbors.lists[tract].is_empty() { return none }
+    Local {
+      score: scores[tract],
+      neighbor_sum: sums[tract],
+      tally: tallies[tract],
+      chances: two_sided_chances(tallies[tract], method),
+    }
+  })
+
+  cutoff = correction.cutoff(p_values(locals), method.outcomes(), method.level)
+  Findings { locals, labels: locals.map(local => label_of(local, cutoff)) }
+}
+
+// Says that the tract's p-value is within a limit that the tests of the whole map justify.
+spec fn is_corrected(locals: [Local?], tract: Int, method: Method) -> Bool {
+  tested = locals.filter_map(local => local?.chances)
+  locals.get(tract) is some(some(local)) and any limit in tested {
+    local.chances <= limit
+      and correction.is_justified(
+        limit,
+        method.shuffles + 1,
+        method.level,
+        tested.count(p => p <= limit),
+        tested.size,
+      )
+  }
+}
+
+fn p_values(locals: [Local?]) -> List<Chances> { locals.filter_map(local => local?.chances) }
+
+// Both high and low surroundings are looked for, so the rarer tail's odds are doubled.
+fn two_sided_chances(tally: Tally, method: Method) -> Chances {
+  min(2 * (min(tally.as_high, tally.as_low) + 1), method.outcomes())
+}
+
+fn label_of(tested: Local?, cutoff: Chances?) -> Label {
+  local = tested else return :no_neighbors
+  limit = cutoff else return :not_significant
+  if local.chances > limit { return :not_significant }
+
+  // A few large tracts can put the overall rate far from that of a typical one. Surroundings can
+  // then be higher than the shuffles' and still be below the overall rate, which isn't hot.
+  is_high = local.tally.as_high < local.tally.as_low
+  if is_high and local.neighbor_sum > 0 {
+    return if local.score > 0 { :hot } else { :outlier }
+  }
+
+  if not is_high and local.neighbor_sum < 0 {
+    return if local.score < 0 { :cold } else { :outlier }
+  }
+
+  :not_significant
+}
+
+// Returns each tested tract's local Moran's I: its score times the mean of its neighbors', over the
+// map's mean squared score. It's none for all if every score is zero.
+pub fn statistics(neighbors: Neighbors, scores: [Int]) -> List<F64?> {
+  mean_square = math.sum_of(scores, score => F64(score).powi(2)) / F64(scores.size)
+  sums = shuffling.neighbor_sums(neighbors, scores)
+  List.filled_by(scores.size, tract => {
+    degree = neighbors.lists[tract].size
+    if degree == 0 or mean_square == 0.0 { return none }
+    F64(scores[tract]) * F64(sums[tract]) / F64(degree) / mean_square
+  })
+}

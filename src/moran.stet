@@ -5,7 +5,7 @@ import ./correction { Chances, Level }
 import ./neighbors { Neighbors }
 import ./shuffling { Shuffles, Tally }
 
-pub data Method { shuffles: Shuffles, level: Level }
+pub data Method { shuffles: Shuffles, level: Level, seed: Int }
 
 // An outlier's surroundings stand out, but it isn't on their side of the overall rate.
 pub type Label = hot | cold | outlier | not_significant | no_neighbors
@@ -21,12 +21,7 @@ pub fn Method.outcomes(self) -> Chances { @shuffles + 1 }
 
 // With a tract's own score held still, its Moran's I depends only on the sum of its neighbors'. So
 // the shuffles compare those sums.
-pub fn test_map(
-  neighbors: Neighbors,
-  scores: [Int],
-  method: Method,
-  edit rng: random.Rng,
-) -> Findings {
+pub fn test_map(neighbors: Neighbors, scores: [Int], method: Method) -> Findings {
   require scores.size == neighbors.lists.size
 
   claim result.labels.size == scores.size and result.locals.size == scores.size
@@ -47,6 +42,7 @@ pub fn test_map(
   }
 
   sums = shuffling.neighbor_sums(neighbors, scores)
+  var rng = random.stream(method.seed, 0)
   tallies = shuffling.tally(neighbors, scores, method.shuffles, edit rng)
   locals: List<Local?> = List.filled_by(scores.size, tract => {
     if neighbors.lists[tract].is_empty() { return none }

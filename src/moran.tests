@@ -1,11 +1,8 @@
 import ./helpers { grid }
 
-const method = Method { shuffles: 9999, level: 500 }
+const method = Method { shuffles: 9999, level: 500, seed: 1 }
 
-fn findings(neighbors: Neighbors, scores: [Int]) -> Findings {
-  var rng = random.new(1)
-  test_map(neighbors, scores, method, edit rng)
-}
+fn findings(neighbors: Neighbors, scores: [Int]) -> Findings { test_map(neighbors, scores, method) }
 
 // Scores for a 12 by 12 grid, which are high in its first 4 columns and low in its last 4.
 fn three_bands() -> List<Int> { List.filled_by(144, tract => 10 - 10 * (tract % 12 / 4)) }

@@ -1,0 +1,47 @@
+import math
+import ./helpers { grid }
+
+// Returns how many of 40 redraws a hot third of a 9 by 9 map survives.
+fn survivals_with(standard_error: F64) -> Int {
+  rates = List.filled_by(81, tract => Rate {
+    value: if tract % 9 < 3 { 0.5 } else { 0.3 },
+    population: 4000.0,
+    survey_variance: standard_error.powi(2),
+  })
+
+  hot = Area { label: :hot, tracts: List.filled_by(14, at => 9 * (1 + at / 2) + at % 2) }
+  count_survivals(
+    [hot],
+    rates,
+    grid(9),
+    Method { shuffles: 1999, level: 500, seed: 1 },
+    40,
+  ).by_area[0]
+}
+
+test "wider margins make an area survive less often" {
+  expect survivals_with(0.0) == 40
+  expect 0 < survivals_with(0.09) < 36
+  expect survivals_with(0.3) == 0
+}
+
+test "an area survives only if more than half of its tracts keep their label" {
+  areas = [Area { label: :hot, tracts: [0, 1] }, Area { label: :cold, tracts: [2, 3, 4] }]
+  var survival = Survival { by_area: [0, 0], by_tract: [0, 0, 0, 0, 0] }
+  survival.record(areas, [:hot, :cold, :cold, :outlier, :cold])
+  expect survival == Survival { by_area: [0, 1], by_tract: [1, 0, 1, 0, 1] }
+}
+
+test "nine redraws in ten are within the margin" {
+  var rng = random.new(1)
+  rate = Rate { value: 0.3, population: 1000.0, survey_variance: (0.05 / 1.645).powi(2) }
+  values = List.filled_by(10_000, _ => redraw(rate, edit rng).value)
+  expect 8900 < values.count(value => value.is_near(0.3, 0.05)) < 9100
+  expect (math.sum(values) / 10_000.0).is_near(0.3, 0.001)
+}
+
+test "a redrawn rate is still a share" (seed: u8) {
+  var rng = random.new(seed)
+  rate = Rate { value: 0.5, population: 10.0, survey_variance: 100.0 }
+  expect 0.0 <= redraw(rate, edit rng).value <= 1.0
+}

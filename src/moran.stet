@@ -59,7 +59,7 @@ pub fn test_map(neighbors: Neighbors, scores: [Int], method: Method) -> Findings
 }
 
 // Says that the tract's p-value is within a limit that the tests of the whole map justify.
-spec fn is_corrected(locals: [Local?], tract: Int, method: Method) -> Bool {
+pub spec fn is_corrected(locals: [Local?], tract: Int, method: Method) -> Bool {
   tested = locals.filter_map(local => local?.chances)
   locals.get(tract) is some(some(local)) and any limit in tested {
     local.chances <= limit

@@ -1,0 +1,75 @@
+// The whole check, from the table and the boundaries to the areas and their survival.
+import ./areas { Area }
+import ./boundaries { Boundary }
+import ./input { BadInput }
+import ./moran { Findings, Method }
+import ./neighbors { Neighbors }
+import ./redrawing { Redraws, Survival }
+import ./steadying { Rate, Steadied }
+import ./touching
+import ./tracts { Estimate, Tract }
+
+pub data Plan { method: Method, redraws: Redraws, snap: F64 }
+
+// A tract that has an estimate. The others take no part, not even as someone's neighbor.
+pub data Member { id: Text, estimate: Estimate }
+
+// Everything after `members` refers to a tract by its position there.
+pub data Study {
+  members: List<Member>,
+  boundaries: List<Boundary>,
+  neighbors: Neighbors,
+  rates: List<Rate>,
+  steadied: Steadied,
+  findings: Findings,
+  areas: List<Area>,
+  survival: Survival,
+}
+
+pub fn run(tracts: [Tract], boundaries_by_id: Map<Text, Boundary>, plan: Plan) -> Study {
+  // Only a tract with an estimate is studied, and it's studied with that estimate.
+  claim if succeeds {
+    every member in result.members {
+      any tract in tracts {
+        tract.id == member.id and tract.values == :known(member.estimate)
+      }
+    }
+  }
+
+  // Every tract of a reported area has a neighbor, and has passed the correction.
+  claim if succeeds {
+    every area in result.areas {
+      every tract in area.tracts {
+        not result.neighbors.lists[tract].is_empty()
+          and moran.is_corrected(result.findings.locals, tract, plan.method)
+      }
+    }
+  }
+
+  members = members_of(tracts)
+  if members.is_empty() {
+    fail BadInput { message: "every tract is suppressed or has no people" }
+  }
+
+  boundaries = members.map(member => boundary_of(member, boundaries_by_id))
+  neighbors = touching.find_neighbors(boundaries, plan.snap)
+  rates = members.map(member => Rate.of(member.estimate))
+  steadied = steadying.steady(rates)
+  findings = moran.test_map(neighbors, steadied.scores, plan.method)
+  found = areas.find_areas(neighbors, findings.labels)
+  survival = redrawing.count_survivals(found, rates, neighbors, plan.method, plan.redraws)
+  Study { members, boundaries, neighbors, rates, steadied, findings, areas: found, survival }
+}
+
+fn members_of(tracts: [Tract]) -> List<Member> {
+  tracts.filter_map(tract => {
+    :known(estimate) = tract.values else return none
+    Member { id: tract.id, estimate }
+  })
+}
+
+fn boundary_of(member: Member, boundaries_by_id: Map<Text, Boundary>) -> Boundary {
+  boundaries_by_id.get(member.id) else fail BadInput {
+    message: "tract {member.id} has no boundary. Ids have to match exactly, with any leading zeros",
+  }
+}

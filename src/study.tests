@@ -1,0 +1,89 @@
+import random
+import ./helpers { rectangle }
+import ./tracts { Values }
+
+const side = 10
+const plan = Plan { method: Method { shuffles: 9999, level: 500, seed: 1 }, redraws: 1, snap: 0.0 }
+
+fn squares() -> Map<Text, Boundary> {
+  Map.of(List.filled_by(side * side, at => at), at => {
+    (x, y) = (F64(at % side), F64(at / side))
+    ("{at}", rectangle(x, y, x + 1.0, y + 1.0))
+  })
+}
+
+// Studies a square city, whose tracts get their values by column and row.
+fn study_city(values_at: fn(Int, Int) -> Values) -> Study {
+  tracts =
+    List.filled_by(side * side, at => Tract { id: "{at}", values: values_at(at % side, at / side) })
+  run(tracts, squares(), plan)
+}
+
+fn known(count: Int, population: Int, count_margin: F64 = 0.0) -> Values {
+  :known(Estimate { count, population, count_margin, population_margin: 0.0 })
+}
+
+// Draws each resident's luck at the given rate.
+fn drawn(rate: F64, population: Int, edit rng: random.Rng) -> Values {
+  var count = 0
+  for _ in 0..population {
+    if rng.chance(rate) { count += 1 }
+  }
+
+  known(count, population)
+}
+
+test "a high east side is one hot area" {
+  var rng = random.new(1)
+  study = study_city((x, _) => drawn(if x >= 7 { 0.3 } else { 0.1 }, 1000, edit rng))
+  hot = study.areas.filter(area => area.label == :hot)
+  expect hot.size == 1 and hot[0].tracts.size >= 18 and hot[0].tracts.all(at => at % side >= 7)
+}
+
+test "a suppressed district isn't a cold spot, and doesn't lower the overall rate" {
+  study =
+    study_city((x, y) => if x < 4 { :suppressed } else { known(190 + 20 * ((x + y) % 2), 1000) })
+  expect study.members.size == 60 and study.areas.is_empty()
+  expect study.steadied.overall.is_near(0.2, 1e-12)
+}
+
+test "a tract that's ringed by suppressed ones has no neighbors" {
+  study = study_city((x, y) => {
+    if x + y == 0 {
+      known(900, 1000)
+    } else if max(x, y) == 1 {
+      :suppressed
+    } else {
+      known(100, 1000)
+    }
+  })
+
+  expect study.findings.labels[0] == :no_neighbors
+}
+
+test "a pattern that's well within the margins isn't reported" {
+  expect not study_city((x, _) => known(if x >= 7 { 150 } else { 100 }, 1000, 10)).areas.is_empty()
+  expect study_city((x, _) => known(if x >= 7 { 150 } else { 100 }, 1000, 90)).areas.is_empty()
+}
+
+test "maps with no pattern seldom have an area, even with a district of tiny tracts" {
+  set_time_limit(120s)
+  var rng = random.new(1), false_alarms = 0
+  for _ in 0..200 {
+    study =
+      study_city((x, _) => drawn(0.2 + 0.05 * rng.normal(), if x < 4 { 15 } else { 600 }, edit rng))
+    if not study.areas.is_empty() { false_alarms += 1 }
+  }
+
+  expect false_alarms <= 10  // This is the promised 5%.
+}
+
+test "only a tract with an estimate needs a boundary" {
+  placed = Tract { id: "0", values: known(1, 2) }
+  expect run([placed, Tract { id: "sea", values: :no_people }], squares(), plan).members.size == 1
+  expect run([placed, Tract { id: "00", values: known(1, 2) }], squares(), plan) fails BadInput {
+    ..,
+  }
+
+  expect run([Tract { id: "0", values: :suppressed }], squares(), plan) fails BadInput { .. }
+}

@@ -26,6 +26,8 @@ pub data Study {
   survival: Survival,
 }
 
+pub fn Study.tested(self) -> Int { @findings.locals.count(local => local is not none) }
+
 pub fn run(tracts: [Tract], boundaries_by_id: Map<Text, Boundary>, plan: Plan) -> Study {
   // Only a tract with an estimate is studied, and it's studied with that estimate.
   claim if succeeds {

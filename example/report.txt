@@ -1,0 +1,19 @@
+Found 1 hot area and 1 cold area.
+Tested 117 tracts. The overall rate is 16.0%.
+
+Area    Tracts  Population   Rate  Steadied    Survives
+hot 1       16      55,009  28.5%     26.7%  200 of 200
+cold 1      16      60,358   5.3%      5.8%  200 of 200
+
+hot 1: 0311, 0410, 0411, 0412, 0509, 0510, 0511, 0512, 0609, 0610, 0611, 0612,
+  0710, 0711, 0712, 0811
+cold 1: 0701, 0702, 0703, 0704, 0801, 0802, 0803, 0804, 0901, 0902, 0903, 0904,
+  1001, 1002, 1003, 1004
+
+Not tested, suppressed: 0306, 0810
+Not tested, no people: 0907
+Not tested, no neighbors: 9901
+
+Method: local Moran tests of steadied rates against 99,999 shuffled maps (seed
+1), corrected for 117 tests at a false discovery rate of 5%. An area survives a
+redraw of the estimates if more than half of its tracts keep their label.

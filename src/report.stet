@@ -1,0 +1,158 @@
+// The findings in words, for the reporter.
+import math
+import printf
+import unicode
+import ./areas { Area }
+import ./study { Plan, Study }
+import ./tracts { Table }
+
+const line_width = 80
+
+// An area, with its name and the number of redraws that it survived.
+pub data NamedArea { name: Text, area: Area, survivals: Int }
+
+// Hot areas come first, and the larger before the smaller.
+pub fn name_areas(study: Study) -> List<NamedArea> {
+  order = List
+    .filled_by(study.areas.size, at => at)
+    .sorted_by(at => (study.areas[at].label != :hot, -study.areas[at].tracts.size))
+  var named = List<NamedArea>(), numbers = Map<Text, Int>()
+  for at in order {
+    area = study.areas[at]
+    numbers.increment(area.label.name)
+    name = "{area.label.name} {numbers[area.label.name]}"
+    named.push(NamedArea { name, area, survivals: study.survival.by_area[at] })
+  }
+
+  named
+}
+
+pub fn write(table: Table, study: Study, plan: Plan) -> Text {
+  named = name_areas(study)
+  sections: List<Text> = [
+    verdict(study),
+    area_table(named, study, plan),
+    named
+      .map(each => id_list(each.name, each.area.tracts.map(at => study.members[at].id)))
+      .join(""),
+    untested(table, study),
+    method_note(table, study, plan),
+  ]
+  sections.filter(section => not section.is_empty()).join("\n")
+}
+
+fn verdict(study: Study) -> Text {
+  if study.tested() == 0 {
+    return wrap(
+      "Nothing could be tested, because no two tracts with estimates touch. If there are gaps between the boundaries, try a larger --snap."
+    )
+  }
+
+  hot = study.areas.count(area => area.label == :hot)
+  cold = study.areas.size - hot
+  finding = if study.steadied.is_all_noise {
+    "No hot or cold areas: the rates differ no more than small populations and margins of error would explain."
+  } else if study.areas.is_empty() {
+    "No hot or cold areas: no part of the map stands out from chance."
+  } else {
+    "Found {hot.with_noun("hot area", "hot areas")} and {cold.with_noun("cold area", "cold areas")}."
+  }
+
+  wrap(finding) + wrap(
+    "Tested {study.tested().with_commas()} tracts. The overall rate is {percent(study.steadied.overall)}."
+  )
+}
+
+fn area_table(named: [NamedArea], study: Study, plan: Plan) -> Text {
+  if named.is_empty() { return "" }
+
+  var rows: List<List<Text>> = [["Area", "Tracts", "Population", "Rate", "Steadied", "Survives"]]
+  for each in named {
+    tracts = each.area.tracts
+    count = tracts.sum(at => study.members[at].estimate.count)
+    population = tracts.sum(at => study.members[at].estimate.population)
+    steadied_count =
+      math.sum_of(tracts, at => study.steadied.rates[at] * study.rates[at].population)
+    rows.push([
+      each.name,
+      tracts.size.with_commas(),
+      population.with_commas(),
+      percent(F64(count) / F64(population)),
+      percent(steadied_count / F64(population)),
+      "{each.survivals} of {plan.redraws}",
+    ])
+  }
+
+  unicode.format_table(rows, [:left, :right, :right, :right, :right, :right])
+}
+
+fn untested(table: Table, study: Study) -> Text {
+  suppressed = table.tracts.filter(tract => tract.values == :suppressed).map(tract => tract.id)
+  empty = table.tracts.filter(tract => tract.values == :no_people).map(tract => tract.id)
+  var islands = List<Text>()
+  for at, label in study.findings.labels {
+    if label == :no_neighbors { islands.push(study.members[at].id) }
+  }
+
+  id_list("Not tested, suppressed", suppressed)
+    + id_list("Not tested, no people", empty)
+    + id_list("Not tested, no neighbors", islands)
+}
+
+fn method_note(table: Table, study: Study, plan: Plan) -> Text {
+  if study.tested() == 0 { return "" }
+
+  method = plan.method
+  var note = "Method: local Moran tests of steadied rates against {method.shuffles.with_noun("shuffled map", "shuffled maps")} (seed {method.seed}), "
+  note += "corrected for {study.tested().with_commas()} tests at a false discovery rate of {F64(method.level) / 100.0}%."
+  if not study.areas.is_empty() {
+    note += " An area survives a redraw of the estimates if more than half of its tracts keep their label."
+  }
+
+  if not table.has_population_margins {
+    note += " The table has no population_moe column, so populations were taken as exact."
+  }
+
+  wrap(note)
+}
+
+// Returns a warning if there are so few shuffles that one tract couldn't pass the correction alone.
+pub fn warning(study: Study, plan: Plan) -> Text? {
+  // The smallest p-value is 2 / (shuffles + 1), and a lone tract needs level / tested.
+  enough = (2 * 10_000 * study.tested()).ceil_div(plan.method.level) - 1
+  if plan.method.shuffles >= enough { return none }
+  "with {study.tested().with_commas()} tracts to test, a small area could be missed for lack of shuffles. Use --shuffles {enough} or more"
+}
+
+// A rare thing gets more places, so that its rate doesn't look like zero.
+fn percent(share: F64) -> Text {
+  var places = 1
+  while share > 0.0 and share * 10.0.powi(places) < 0.1 { places += 1 }
+  "{(share * 100.0).to_fixed(places)}%"
+}
+
+fn id_list(title: Str, ids: [Text]) -> Text {
+  if ids.is_empty() { return "" }
+  wrap("{title}: {printf.replace_control_chars(ids.sorted().join(", "))}", indent: "  ")
+}
+
+fn wrap(paragraph: Str, indent: Str = "") -> Text {
+  var text = "", line = ""
+  for word in paragraph.words() {
+    if line.is_empty() {
+      line = word
+    } else if line.size + 1 + word.size <= line_width {
+      line += " {word}"
+    } else {
+      text += "{line}\n"
+      line = "{indent}{word}"
+    }
+  }
+
+  "{text}{line}\n"
+}
+
+test "a rate has at least two digits" {
+  expect [0.0, 0.1234, 0.01, 0.0012, 0.0000034, 1.0].map(share => percent(share))
+    == ["0.0%", "12.3%", "1.0%", "0.12%", "0.00034%", "100.0%"]
+}

@@ -3,6 +3,7 @@ import math
 import printf
 import unicode
 import ./areas { Area }
+import ./compass
 import ./study { Plan, Study }
 import ./tracts { Table }
 
@@ -66,8 +67,11 @@ fn verdict(study: Study) -> Text {
 fn area_table(named: [NamedArea], study: Study, plan: Plan) -> Text {
   if named.is_empty() { return "" }
 
-  var rows: List<List<Text>> = [["Area", "Tracts", "Population", "Rate", "Steadied", "Survives"]]
-  for each in named {
+  places = compass.locate(named.map(each => each.area.tracts), study.boundaries)
+  var rows: List<List<Text>> = [
+    ["Area", "Centered", "Tracts", "Population", "Rate", "Steadied", "Survives"],
+  ]
+  for row, each in named {
     tracts = each.area.tracts
     count = tracts.sum(at => study.members[at].estimate.count)
     population = tracts.sum(at => study.members[at].estimate.population)
@@ -75,6 +79,7 @@ fn area_table(named: [NamedArea], study: Study, plan: Plan) -> Text {
       math.sum_of(tracts, at => study.steadied.rates[at] * study.rates[at].population)
     rows.push([
       each.name,
+      places[row],
       tracts.size.with_commas(),
       population.with_commas(),
       percent(F64(count) / F64(population)),
@@ -83,7 +88,7 @@ fn area_table(named: [NamedArea], study: Study, plan: Plan) -> Text {
     ])
   }
 
-  unicode.format_table(rows, [:left, :right, :right, :right, :right, :right])
+  unicode.format_table(rows, [:left, :left, :right, :right, :right, :right, :right])
 }
 
 fn untested(table: Table, study: Study) -> Text {

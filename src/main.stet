@@ -10,6 +10,7 @@ import ./redrawing { Redraws }
 import ./report
 import ./shuffling { Shuffles }
 import ./study { Plan }
+import ./tract_rows
 import ./tracts
 
 type Share = Decimal(4)
@@ -20,6 +21,7 @@ type Distance = F64 where 0.0 <= it <= 1e12, "must be from 0 to 1e12"
 data Options {
   tracts: cli.File,  // CSV with tract, count, population, count_moe and maybe population_moe
   boundaries: cli.File,  // GeoJSON, or CSV with tract, x, y and maybe ring for each corner
+  csv: Bool,  // print a row for each tract, in place of the report
   fdr: FalseDiscoveryRate = 0.05,  // the false discovery rate to allow
   shuffles: Shuffles = 99_999,  // how many shuffled maps to compare with
   redraws: Redraws = 200,  // how many times to redraw the estimates
@@ -56,6 +58,7 @@ fn check(options: Options) -> Text {
     io.print_error("hotspots: warning: {warning}")
   }
 
+  if options.csv { return tract_rows.write(table, results, plan) }
   report.write(table, results, plan)
 }
 

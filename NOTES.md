@@ -17,3 +17,24 @@
 5. Small populations and wide margins don't make a hot spot out of noise.
 6. An area is connected, and all of its tracts are hot or all are cold.
 7. The same data and seed give the same answer, whatever the order of the rows.
+
+## Other rules
+- A tract that's suppressed or has no people takes no part. It isn't in the overall rate or the
+  shuffles, and isn't anyone's neighbor, so a tract that touches only such tracts has no neighbors.
+- A tract with no neighbors still counts in the overall rate and the shuffles, but not in the number
+  of tests.
+- These mean suppressed, in either case: a blank, `-`, `.`, `*`, `**`, `***`, `*****`, `N`, `X`, `(X)`,
+  `S`, `(S)`, `D`, `(D)`, `NA`, `N/A`, `#N/A`, `NaN`, `null`, `none`, `suppressed`, anything that
+  starts with `<`, and the codes -222222222, -333333333, -555555555, -666666666, -888888888 and
+  -999999999. Any other text or negative number is refused, and so is `1,234`.
+- Counts and populations are whole numbers, though `12.0` will do. No number may be over 10 billion.
+- A tract with an estimate and no boundary is refused, since its id is probably misspelled. A boundary
+  with no tract is ignored, so a state's file can serve one county.
+- If the rates differ no more than noise would explain, every steadied rate is the overall rate, and
+  nothing is hot or cold.
+- A shuffle that ties with the real map counts against the cluster.
+- A redrawn rate is normal, and is held between 0 and 1. Every redraw reuses the real map's shuffles,
+  so with margins of zero an area always survives.
+- "Centered" is the ninth of the map that holds the mean of an area's tract centers. It takes x to
+  grow eastward and y northward, so a map that crosses the 180th meridian should be projected first.
+- In `--csv`, an id that a spreadsheet would run as a formula gets a `'` before it.

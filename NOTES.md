@@ -1,6 +1,11 @@
 # Notes
 
 ## Open questions
+- **Is 5% the limit on false alarms for every map?** The spec gives no figure for rule 5. If a third
+  of the tracts expect a count of only about five, 6% to 9% of made-up maps with no pattern show an
+  area. It's nearly always a cold one among the *other* tracts, since the noisy ones can't score as
+  low. Shuffling only among tracts of like precision should cure that, but would hide a real
+  difference between a district of small tracts and the rest, so it isn't done.
 - **Which correction is meant?** The spec names none. The program holds the false discovery rate to
   5% (Benjamini–Hochberg), on two-sided tests. Bonferroni's would report fewer tracts.
 - **May a count exceed its population?** A census rate is taken to be a share, so that's refused. It
@@ -30,11 +35,14 @@
 - Counts and populations are whole numbers, though `12.0` will do. No number may be over 10 billion.
 - A tract with an estimate and no boundary is refused, since its id is probably misspelled. A boundary
   with no tract is ignored, so a state's file can serve one county.
-- If the rates differ no more than noise would explain, every steadied rate is the overall rate, and
-  nothing is hot or cold.
+- A margin is moved to the overall rate only as far as the table's margins are seen to grow with
+  their counts, so fixed margins stay about as they are. A count within 4 of nobody or of everybody
+  gets at least a third of the usual variance for its population, even if its margin is 0.
+- If the rates differ no more than noise would explain, by the published margins or by the moved
+  ones, every steadied rate is the overall rate, and nothing is hot or cold.
 - A shuffle that ties with the real map counts against the cluster.
-- A redrawn rate is normal, and is held between 0 and 1. Every redraw reuses the real map's shuffles,
-  so with margins of zero an area always survives.
+- A redrawn rate is normal, with its published margin, and is held between 0 and 1. Every redraw
+  reuses the real map's shuffles, so with margins of zero an area always survives.
 - "Centered" is the ninth of the map that holds the mean of an area's tract centers. It takes x to
   grow eastward and y northward, so a map that crosses the 180th meridian should be projected first.
 - In `--csv`, an id that a spreadsheet would run as a formula gets a `'` before it.

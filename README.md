@@ -12,8 +12,8 @@ Its report ([in full](example/report.txt)) begins:
     Tested 117 tracts. The overall rate is 16.0%.
 
     Area    Centered   Tracts  Population   Rate  Steadied    Survives
-    hot 1   east           16      55,009  28.5%     26.7%  200 of 200
-    cold 1  northwest      16      60,358   5.3%      5.8%  200 of 200
+    hot 1   east           16      55,009  28.5%     26.9%  200 of 200
+    cold 1  northwest      16      60,358   5.3%      6.3%  200 of 200
 
     hot 1: 0311, 0410, 0411, 0412, 0509, 0510, 0511, 0512, 0609, 0610, 0611, 0612,
       0710, 0711, 0712, 0811
@@ -43,7 +43,8 @@ output couldn't be written. A map of 85,000 tracts takes under 10 seconds on fou
 1. Tracts are neighbors if a corner of one is on the boundary of the other, to within `--snap`.
 2. Each rate is pulled toward the overall rate, the more so the smaller its population and the wider
    its margin (empirical Bayes). Its score is the difference that's left, in its own standard
-   deviations (Assunção and Reis).
+   deviations (Assunção and Reis). Margins grow with the count, so each is first moved to what it
+   would have been at the overall rate. Otherwise a count that's low by luck would look precise.
 3. Each tract's local Moran statistic is compared, in both directions, with 99,999 shuffled maps.
 4. The p-values are corrected to a false discovery rate of 5% (Benjamini and Hochberg). So on average,
    up to about 1 in 20 of the tracts that pass may still be chance.

@@ -7,6 +7,7 @@ fn survivals_with(standard_error: F64) -> Int {
     value: if tract % 9 < 3 { 0.5 } else { 0.3 },
     population: 4000.0,
     survey_variance: standard_error.powi(2),
+    typical_variance: standard_error.powi(2),
   })
 
   hot = Area { label: :hot, tracts: List.filled_by(14, at => 9 * (1 + at / 2) + at % 2) }
@@ -34,7 +35,13 @@ test "an area survives only if more than half of its tracts keep their label" {
 
 test "nine redraws in ten are within the margin" {
   var rng = random.new(1)
-  rate = Rate { value: 0.3, population: 1000.0, survey_variance: (0.05 / 1.645).powi(2) }
+  rate = Rate {
+    value: 0.3,
+    population: 1000.0,
+    survey_variance: (0.05 / 1.645).powi(2),
+    typical_variance: 0.0,
+  }
+
   values = List.filled_by(10_000, _ => redraw(rate, edit rng).value)
   expect 8900 < values.count(value => value.is_near(0.3, 0.05)) < 9100
   expect (math.sum(values) / 10_000.0).is_near(0.3, 0.001)
@@ -42,6 +49,6 @@ test "nine redraws in ten are within the margin" {
 
 test "a redrawn rate is still a share" (seed: u8) {
   var rng = random.new(seed)
-  rate = Rate { value: 0.5, population: 10.0, survey_variance: 100.0 }
+  rate = Rate { value: 0.5, population: 10.0, survey_variance: 100.0, typical_variance: 100.0 }
   expect 0.0 <= redraw(rate, edit rng).value <= 1.0
 }

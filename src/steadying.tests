@@ -1,35 +1,22 @@
-import ./tracts { People }
+import ./tracts { Margin, People }
 
-fn rate(
-  count: People,
-  population: People,
-  margin: F64 = 0.0,
-  population_margin: F64 = 0.0,
-) -> Rate {
-  Rate.of(Estimate { count, population, count_margin: margin, population_margin })
+fn rate(count: People, population: People, margin: Margin = 0.0) -> Estimate {
+  Estimate { count, population, count_margin: margin, population_margin: 0.0 }
 }
 
-fn Rate.margin(self) -> F64 { @survey_variance.sqrt() * 1.645 }
-
-test "a rate's margin follows the Census Bureau's formulas" {
-  // sqrt(50² - 0.2² × 150²) is 40.
-  expect rate(200, 1000, 50, 150).margin().is_near(0.04, 1e-12)
-
-  // 30² - 0.2² × 200² is negative, and sqrt(30² + 0.2² × 200²) is 50.
-  expect rate(200, 1000, 30, 200).margin().is_near(0.05, 1e-12)
-}
+fn steady_all(estimates: [Estimate]) -> Steadied { steady(rates_of(estimates)) }
 
 test "two tracts, worked by hand" {
   // The overall rate is 0.2, the noise is 0.2 × 0.8 / 100 = 0.0016, and the rates' variance is
   // 0.01. So 84% of each difference is kept, and each tract is one standard deviation away.
-  steadied = steady([rate(10, 100), rate(30, 100)])
+  steadied = steady_all([rate(10, 100), rate(30, 100)])
   expect steadied.overall.is_near(0.2, 1e-12)
   expect steadied.rates[0].is_near(0.116, 1e-12) and steadied.rates[1].is_near(0.284, 1e-12)
   expect steadied.scores == [-1_000_000, 1_000_000]
 }
 
 test "a small tract, or one with a wide margin, is pulled further and scores lower" {
-  steadied = steady([rate(2000, 4000), rate(5, 10), rate(2000, 4000, 1500), rate(800, 8000)])
+  steadied = steady_all([rate(2000, 4000), rate(5, 10), rate(2000, 4000, 1500), rate(800, 8000)])
   for shaky in [1, 2] {
     expect steadied.overall < steadied.rates[shaky] < steadied.rates[0] - 0.05
     expect 0 < steadied.scores[shaky] < steadied.scores[0]
@@ -37,12 +24,12 @@ test "a small tract, or one with a wide margin, is pulled further and scores low
 }
 
 test "one huge margin doesn't hide the differences among the rest" {
-  expect not steady([rate(100, 1000), rate(300, 1000), rate(200, 1000, 1e10)]).is_all_noise
+  expect not steady_all([rate(100, 1000), rate(300, 1000), rate(200, 1000, 1e10)]).is_all_noise
 }
 
 test "equal rates score nothing, even at 0% and 100%" {
   tenths = each(0, 1, 10)
-  steadied = steady([rate(tenths * 3, 30), rate(tenths * 7, 70), rate(tenths * 1100, 11_000)])
+  steadied = steady_all([rate(tenths * 3, 30), rate(tenths * 7, 70), rate(tenths * 1100, 11_000)])
   expect steadied.is_all_noise and steadied.scores == [0, 0, 0]
 }
 
@@ -50,11 +37,24 @@ test "steadying never overshoots, and a score is on its rate's side" (
   first: Estimate,
   rest: List<Estimate>,
 ) {
-  rates = rest.map(estimate => Rate.of(estimate)) + [Rate.of(first)]
+  rates = rates_of(rest + [first])
   steadied = steady(rates)
   for at, raw in rates {
     (low, high) = (min(raw.value, steadied.overall), max(raw.value, steadied.overall))
     expect low - 1e-15 <= steadied.rates[at] <= high + 1e-15
     expect F64(steadied.scores[at]) * (raw.value - steadied.overall) >= 0.0
   }
+}
+
+test "a low count isn't trusted more than a high one for having a narrower margin" {
+  // Both margins are 2 × sqrt(count × (1 - count / population)), and both rates are 20 points off.
+  scores = steady_all([rate(1000, 10_000, 60), rate(5000, 10_000, 100)]).scores
+  expect scores == [-1_000_000, 1_000_000]
+}
+
+test "it's all noise if either the published margins or the moved ones say so" {
+  (survey_variance, typical_variance) = each((0.01, 0.0), (0.0, 0.01))
+  rates =
+    [0.1, 0.3].map(value => Rate { value, population: 100.0, survey_variance, typical_variance })
+  expect steady(rates).is_all_noise
 }

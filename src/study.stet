@@ -55,7 +55,7 @@ pub fn run(tracts: [Tract], boundaries_by_id: Map<Text, Boundary>, plan: Plan) -
 
   boundaries = members.map(member => boundary_of(member, boundaries_by_id))
   neighbors = touching.find_neighbors(boundaries, plan.snap)
-  rates = members.map(member => Rate.of(member.estimate))
+  rates = steadying.rates_of(members.map(member => member.estimate))
   steadied = steadying.steady(rates)
   findings = moran.test_map(neighbors, steadied.scores, plan.method)
   found = areas.find_areas(neighbors, findings.labels)

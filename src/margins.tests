@@ -1,0 +1,65 @@
+import ./tracts { Margin, People }
+
+fn estimate(
+  count: People,
+  population: People,
+  count_margin: Margin,
+  population_margin: Margin = 0.0,
+) -> Estimate {
+  Estimate { count, population, count_margin, population_margin }
+}
+
+// The margins of these counts out of 1,000, once they're moved to a rate of 10%.
+fn moved_margins(counts: [People], margin_of: fn(F64) -> F64) -> List<F64> {
+  estimates = counts.map(count => estimate(count, 1000, margin_of(F64(count))))
+  variances_at(0.1, estimates).map(variance => variance.sqrt() * 1.645 * 1000.0)
+}
+
+fn survey_margin(count: F64) -> F64 { 6.0 * (count * (1.0 - count / 1000.0)).sqrt() }
+
+test "a rate's margin follows the Census Bureau's formulas" {
+  // sqrt(50² - 0.2² × 150²) is 40.
+  expect (published_variance(estimate(200, 1000, 50, 150)).sqrt() * 1.645).is_near(0.04, 1e-12)
+
+  // 30² - 0.2² × 200² is negative, and sqrt(30² + 0.2² × 200²) is 50.
+  expect (published_variance(estimate(200, 1000, 30, 200)).sqrt() * 1.645).is_near(0.05, 1e-12)
+}
+
+test "tracts that were surveyed alike get the same margin, whatever their counts" {
+  margins = moved_margins([5, 40, 100, 300, 990], count => survey_margin(count))
+  expect margins.all(margin => margin.is_near(survey_margin(100.0), 1e-9))
+}
+
+test "a count of nobody or of everybody is taken to have the margin of a count of 4" {
+  margins = moved_margins([0, 3, 100, 1000], count => survey_margin(count.clamp(4.0, 996.0)))
+  expect margins.all(margin => margin.is_near(survey_margin(100.0), 1e-9))
+}
+
+test "a count of nobody or of everybody isn't taken as exact when the others aren't" {
+  extreme: People = each(0, 3, 997, 1000)
+  margins = moved_margins([extreme, 4, 100, 300], count => {
+    if count == F64(extreme) { 0.0 } else { survey_margin(count) }
+  })
+
+  expect margins[0].is_near(survey_margin(100.0) / 3.0.sqrt(), 1e-9)
+}
+
+test "margins that don't grow with the count are left as they are" {
+  fixed = each(0.0, 25.0)
+  expect moved_margins([0, 40, 100, 300], _ => fixed).all(margin => margin.is_near(fixed, 1e-9))
+  expect moved_margins([100, 400], count => 1000.0 / count)[1].is_near(2.5, 1e-9)
+}
+
+test "a margin is never moved further than a survey's would be" {
+  expect moved_margins([100, 400], count => count)[1].is_near(400.0 * (0.09 / 0.24).sqrt(), 1e-9)
+}
+
+test "a moved variance is finite, and an exact count that isn't extreme stays exact" (
+  estimates: List<Estimate>,
+  overall: u8,
+) {
+  for at, variance in variances_at(F64(overall) / 255.0, estimates) {
+    expect 0.0 <= variance < F64.infinity()
+    expect published_variance(estimates[at]) > 0.0 or is_extreme(estimates[at]) or variance == 0.0
+  }
+}

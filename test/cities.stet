@@ -1,0 +1,112 @@
+// Made-up cities that have no pattern, and a west side whose estimates are noisy.
+import parallel
+import random
+import ../src/boundaries { Boundary, Corner }
+import ../src/moran { Method }
+import ../src/study { Plan }
+import ../src/tracts { Estimate, Tract }
+
+const side = 30
+const west_columns = 10
+const sigma = 0.35  // of the logarithms of the true rates
+
+const plan = Plan {
+  method: Method { shuffles: 99_999, level: 500, seed: 1 },
+  redraws: 1,
+  snap: 0.0,
+}
+
+// With `growing`, a count's standard error is `error` × sqrt(count × (1 - count / population)).
+// With `fixed`, it's `error`. `census` errs as `growing` does, but gives the population a margin
+// too, and leaves the program to combine the two. No count's margin is below 12.
+type Survey = growing | fixed | census
+
+// A city's western tracts have from `people` to twice as many, and the rest 4,000 to 7,000. Each
+// true rate is drawn on its own, around `rate`.
+pub table City  | people: Int | rate: F64 | survey: Survey | west_error: F64 | error: F64 {
+  small_west    | 800         | 0.02      | :growing       | 6.0             | 6.0
+  wide_west     | 3700        | 0.02      | :growing       | 10.0            | 3.0
+  wide_margins  | 800         | 0.02      | :growing       | 10.0            | 10.0
+  fixed_margins | 800         | 0.02      | :fixed         | 25.0            | 25.0
+  near_everyone | 800         | 0.98      | :census        | 6.0             | 6.0
+  common        | 150         | 0.15      | :census        | 5.0             | 5.0
+  very_rare     | 800         | 0.001     | :growing       | 4.0             | 4.0
+  rare          | 800         | 0.004     | :growing       | 4.0             | 4.0
+  tiny_west     | 100         | 0.02      | :growing       | 6.0             | 6.0
+  least_margins | 300         | 0.01      | :growing       | 2.0             | 2.0
+}
+
+fn City.standard_error(self, is_west: Bool, count: F64, population: F64) -> F64 {
+  error = if is_west { @west_error } else { @error }
+  match @survey {
+    :growing | :census => error * (count * (1.0 - count / population)).sqrt()
+    :fixed => error
+  }
+}
+
+fn City.draw_estimate(self, is_west: Bool, edit rng: random.Rng) -> Estimate {
+  population = if is_west { rng.between(@people, 2 * @people) } else { rng.between(4000, 7000) }
+  people = F64(population)
+
+  // What's drawn is the count of those on the rarer side.
+  true_rate = min(@rate, 1.0 - @rate) * (sigma * rng.normal() - sigma * sigma / 2.0).exp()
+  true_count = min(true_rate, 0.9) * people
+  shape = (true_count / @standard_error(is_west, true_count, people)).powi(2)
+  rarer = (draw_gamma(shape, edit rng) * true_count / shape).round().to_int_clamped(0, population)
+  count = if @rate < 0.5 { rarer } else { population - rarer }
+  (count_margin, population_margin) = if @survey == :census {
+    ((1.645 * @error * F64(count).sqrt()).round(), (1.645 * @error * people.sqrt()).round())
+  } else {
+    (1.645 * @standard_error(is_west, F64(count), people), 0.0)
+  }
+
+  Estimate { count, population, count_margin: max(count_margin, 12.0), population_margin }
+}
+
+// This is the method of Marsaglia and Tsang (2000). The mean is `shape`.
+fn draw_gamma(shape: F64, edit rng: random.Rng) -> F64 {
+  if shape < 1.0 {
+    return draw_gamma(shape + 1.0, edit rng) * rng.float().pow(1.0 / shape)
+  }
+
+  mode = shape - 1.0 / 3.0
+  loop {
+    normal = rng.normal()
+    cube = (1.0 + normal / (9.0 * mode).sqrt()).powi(3)
+    if cube > 0.0 and rng.float().ln() < normal * normal / 2.0 + mode * (1.0 - cube + cube.ln()) {
+      return mode * cube
+    }
+  }
+}
+
+fn square(at: Int) -> Boundary {
+  (x, y) = (F64(at % side), F64(at / side))
+  corners = [(x, y), (x + 1.0, y), (x + 1.0, y + 1.0), (x, y + 1.0)]
+  Boundary { rings: [corners.map(((left, bottom)) => Corner { x: left, y: bottom })] }
+}
+
+// How many maps had an area, and how many had one with a western tract.
+pub data FalseAlarms { anywhere: Int, in_west: Int }
+
+pub fn City.false_alarms(self, maps: Int) -> FalseAlarms {
+  squares = Map.of(List.filled_by(side * side, at => at), at => ("{at}", square(at)))
+  reported = parallel.filled_by(maps, map => {
+    var rng = random.stream(Int(self), map)
+    tracts = List.filled_by(side * side, at => Tract {
+      id: "{at}",
+      values: :known(@draw_estimate(at % side < west_columns, edit rng)),
+    })
+
+    study.run(tracts, squares, plan).areas.flat_map(area => area.tracts)
+  })
+
+  found = FalseAlarms {
+    anywhere: reported.count(tracts => not tracts.is_empty()),
+    in_west: reported.count(tracts => tracts.any(at => at % side < west_columns)),
+  }
+
+  Console.print(
+    "{@name}: of {maps} maps, {found.anywhere} have an area, {found.in_west} in the west"
+  )
+  found
+}

@@ -32,13 +32,28 @@ pub fn test_map(neighbors: Neighbors, scores: [Int], method: Method) -> Findings
       and list.is_empty() == (result.labels[tract] == :no_neighbors)
   }
 
-  // A hot or cold tract has passed the correction, and its own score agrees with its label.
+  // A hot or cold tract has passed the correction.
   claim every tract, label in result.labels {
     if label is :hot | :cold { is_corrected(result.locals, tract, method) }
   }
 
-  claim every tract, label in result.labels {
-    (if label == :hot { scores[tract] > 0 }) and (if label == :cold { scores[tract] < 0 })
+  claim every tract, label in result.labels { is_on_its_side(label, tract, neighbors, scores) }
+
+  // A p-value is twice the share of outcomes in the rarer tail, where the real map is one of them.
+  claim every tested in result.locals {
+    if tested is some(local) {
+      local.chances
+        == min(2 * min(local.tally.as_high, local.tally.as_low) + 2, method.shuffles + 1)
+    }
+  }
+
+  // A tract that passes is hot just when it's on the high side and so is its rarer tail, and cold
+  // likewise. So none is held back.
+  claim every tract, tested in result.locals {
+    if tested is some(local) and is_corrected(result.locals, tract, method) {
+      label = if local.tally.as_high < local.tally.as_low { Label.hot } else { :cold }
+      (result.labels[tract] is :hot | :cold) == is_on_its_side(label, tract, neighbors, scores)
+    }
   }
 
   sums = shuffling.neighbor_sums(neighbors, scores)
@@ -56,6 +71,20 @@ pub fn test_map(neighbors: Neighbors, scores: [Int], method: Method) -> Findings
 
   cutoff = correction.cutoff(p_values(locals), method.outcomes(), method.level)
   Findings { locals, labels: locals.map(local => label_of(local, cutoff)) }
+}
+
+// Says that a hot tract and its surroundings both score above zero, which is the overall rate, that
+// a cold one's are both below it, and that an outlier isn't on its surroundings' side.
+pub spec fn is_on_its_side(label: Label, tract: Size, neighbors: Neighbors, scores: [Int]) -> Bool {
+  own = scores.get(tract) else return false
+  list = neighbors.lists.get(tract) else return false
+  around = list.sum(other => scores.get(other) else 0)
+  match label {
+    :hot => own > 0 and around > 0
+    :cold => own < 0 and around < 0
+    :outlier => (own <= 0 and around > 0) or (own >= 0 and around < 0)
+    :not_significant | :no_neighbors => true
+  }
 }
 
 // Says that the tract's p-value is within a limit that the tests of the whole map justify.

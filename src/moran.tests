@@ -38,6 +38,13 @@ test "nothing is hot where the surroundings are below the overall rate" {
   expect not findings(grid(12), scores).labels.has(:hot)
 }
 
+test "nothing is cold where the surroundings are above the overall rate" {
+  var scores = three_bands().map(score => score + 20)
+  scores[70] = -1
+  labels = findings(grid(12), scores).labels
+  expect not labels.has(:cold) and labels[69..72].all(label => label == :not_significant)
+}
+
 test "a p-value doubles the rarer tail, and counts the real map" {
   expect two_sided_chances(Tally { as_high: 0, as_low: 9999 }, method) == 2
   expect two_sided_chances(Tally { as_high: 9990, as_low: 24 }, method) == 50

@@ -47,6 +47,12 @@ fn Rate.noise_variance(self, overall: F64, from_survey: F64) -> F64 {
 pub fn steady(rates: [Rate]) -> Steadied {
   require not rates.is_empty()
 
+  // A score is above or below zero only if its rate is on that side of the overall rate.
+  claim result.scores.size == rates.size and every at, score in result.scores {
+    (if score > 0 { rates[at].value > result.overall })
+      and (if score < 0 { rates[at].value < result.overall })
+  }
+
   overall = math.sum_of(rates, rate => rate.value * rate.population)
     / math.sum_of(rates, rate => rate.population)
   real_variance = variance_beyond_noise(rates, overall, rate => rate.typical_variance)

@@ -48,6 +48,16 @@ pub fn run(tracts: [Tract], boundaries_by_id: Map<Text, Boundary>, plan: Plan) -
     }
   }
 
+  // Each label agrees with the scores of its tract and that tract's surroundings, and each score
+  // with its rate.
+  claim if succeeds {
+    every tract, label in result.findings.labels {
+      moran.is_on_its_side(label, tract, result.neighbors, result.steadied.scores)
+        and (if label == :hot { result.rates[tract].value > result.steadied.overall })
+        and (if label == :cold { result.rates[tract].value < result.steadied.overall })
+    }
+  }
+
   members = members_of(tracts)
   if members.is_empty() {
     fail BadInput { message: "every tract is suppressed or has no people" }

@@ -18,6 +18,15 @@ spec fn touches(neighbors: Neighbors, a: Size, b: Size) -> Bool {
   a < neighbors.lists.size and neighbors.lists[a].has(b)
 }
 
+// Says that every hot or cold tract is in one of the areas.
+pub spec fn is_complete(areas: [Area], labels: [Label]) -> Bool {
+  every tract, label in labels {
+    if label is :hot | :cold {
+      any area in areas { area.tracts.has(tract) }
+    }
+  }
+}
+
 pub fn find_areas(neighbors: Neighbors, labels: [Label]) -> List<Area> {
   require labels.size == neighbors.lists.size
 
@@ -25,8 +34,20 @@ pub fn find_areas(neighbors: Neighbors, labels: [Label]) -> List<Area> {
     area.label is :hot | :cold and is_one_piece(area, neighbors, labels)
   }
 
+  claim is_complete(result, labels)
+
   var areas = List<Area>(), is_taken = List.filled(labels.size, false)
   for tract, label in labels {
+    invariant every at, taken in is_taken {
+      if taken {
+        any area in areas { area.tracts.has(at) }
+      }
+    }
+
+    invariant every at in 0..tract {
+      if labels[at] is :hot | :cold { is_taken[at] }
+    }
+
     if label is :hot | :cold and not is_taken[tract] {
       areas.push(spread_from(tract, neighbors, labels, edit is_taken))
     }
@@ -37,6 +58,8 @@ pub fn find_areas(neighbors: Neighbors, labels: [Label]) -> List<Area> {
 
 fn spread_from(start: Size, neighbors: Neighbors, labels: [Label], edit is_taken: [Bool]) -> Area {
   claim result.label == labels[start] and is_one_piece(result, neighbors, labels)
+  claim is_taken[start]
+  claim every at, taken in is_taken { taken == ((old is_taken)[at] or result.tracts.has(at)) }
 
   var area = Area { label: labels[start], tracts: [start] }, next = 0
   is_taken[start] = true

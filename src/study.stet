@@ -38,6 +38,33 @@ pub fn run(tracts: [Tract], boundaries_by_id: Map<Text, Boundary>, plan: Plan) -
     }
   }
 
+  // No tract with an estimate is left out.
+  claim if succeeds {
+    every tract in tracts {
+      if tract.values is :known(_) {
+        any member in result.members { member.id == tract.id }
+      }
+    }
+  }
+
+  // Each area is connected, by the neighbors that were found for the members' own boundaries, and
+  // is all hot or all cold. Every hot or cold tract is in an area.
+  claim if succeeds {
+    result.boundaries.size == result.members.size
+      and (every at, member in result.members {
+        boundaries_by_id.get(member.id) is some(boundary)
+          and identical(boundary, result.boundaries[at])
+      })
+      and result.neighbors == touching.find_neighbors(result.boundaries, plan.snap)
+  }
+
+  claim if succeeds {
+    areas.is_complete(result.areas, result.findings.labels) and every area in result.areas {
+      area.label is :hot | :cold
+        and areas.is_one_piece(area, result.neighbors, result.findings.labels)
+    }
+  }
+
   // Every tract of a reported area has a neighbor, and has passed the correction.
   claim if succeeds {
     every area in result.areas {
@@ -63,7 +90,7 @@ pub fn run(tracts: [Tract], boundaries_by_id: Map<Text, Boundary>, plan: Plan) -
     fail BadInput { message: "every tract is suppressed or has no people" }
   }
 
-  boundaries = members.map(member => boundary_of(member, boundaries_by_id))
+  boundaries = boundaries_of(members, boundaries_by_id)
   neighbors = touching.find_neighbors(boundaries, plan.snap)
   rates = steadying.rates_of(members.map(member => member.estimate))
   steadied = steadying.steady(rates)
@@ -80,8 +107,15 @@ fn members_of(tracts: [Tract]) -> List<Member> {
   })
 }
 
-fn boundary_of(member: Member, boundaries_by_id: Map<Text, Boundary>) -> Boundary {
-  boundaries_by_id.get(member.id) else fail BadInput {
-    message: "tract {member.id} has no boundary. Ids have to match exactly, with any leading zeros",
+fn boundaries_of(members: [Member], boundaries_by_id: Map<Text, Boundary>) -> List<Boundary> {
+  var found = List<Boundary>()
+  for member in members {
+    boundary = boundaries_by_id.get(member.id) else fail BadInput {
+      message: "tract {member.id} has no boundary. Ids have to match exactly, with any leading zeros",
+    }
+
+    found.push(boundary)
   }
+
+  found
 }

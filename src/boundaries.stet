@@ -15,7 +15,7 @@ pub data Boundary { rings: List<List<Corner>> }
 pub fn read_corners(text: Str) -> Map<Text, Boundary> {
   var rings = Map<(Text, Text), List<Corner>>()
   input.each_row(text, ["tract", "x", "y"], row => {
-    id = input.tract_id(row)
+    id = input.tract_id(input.cell(row, "tract"))
     ring_name = row.get("ring")?.trim() else ""
     corner = Corner { x: read_coordinate(row, "x"), y: read_coordinate(row, "y") }
     rings.get_or_insert((id, ring_name), []).push(corner)

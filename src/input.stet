@@ -4,6 +4,29 @@ import csv
 // A mistake in a file, worded for the person who has to mend it.
 pub data BadInput { message: Text }
 
+pub fn BadInput.at_line(self, line: Size) -> BadInput {
+  BadInput { message: "line {line}: {@message}" }
+}
+
+// Some of a row's cells, by the name of their column, without the spaces around them.
+pub data Row { line: Size, cells: Map<Text, Text> }
+
+// Returns every row of a CSV file, with its cells in those of these columns that the file has.
+pub fn read_rows(text: Str, required: [Str], optional: [Str]) -> List<Row> {
+  var rows = List<Row>()
+  columns = required + optional
+  each_row(text, required, reader => {
+    var cells = Map<Text, Text>()
+    for column in columns {
+      if reader.get(column) is some(written) { cells[column] = written.trim() }
+    }
+
+    rows.push(Row { line: reader.line, cells })
+  })
+
+  rows
+}
+
 // Passes each row of a CSV file to `handle`, and adds the line number to any mistake that it finds.
 // Column names are in lower case, however the file spells them.
 pub fn each_row(text: Str, columns: [Str], handle: fn(csv.Reader) fails BadInput) {
@@ -17,7 +40,7 @@ pub fn each_row(text: Str, columns: [Str], handle: fn(csv.Reader) fails BadInput
     }
 
     while reader.next() {
-      handle(reader) catch e { fail BadInput { message: "line {reader.line}: {e.message}" } }
+      handle(reader) catch e { fail e.at_line(reader.line) }
     }
   } catch csv.ParseError(e) {
     fail BadInput { message: "{e}" }
@@ -29,8 +52,7 @@ pub fn cell(row: csv.Reader, column: Str) -> Str {
   (row.get(column) else panic("each_row has checked the column")).trim()
 }
 
-pub fn tract_id(row: csv.Reader) -> Str {
-  id = cell(row, "tract")
+pub fn tract_id(id: Str) -> Str {
   if id.is_empty() { fail BadInput { message: "tract is blank" } }
   id
 }

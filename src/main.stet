@@ -50,6 +50,23 @@ fn read_boundaries(text: Str, id_property: Str) -> Map<Text, Boundary> {
 }
 
 fn check(options: Options) -> Text {
+  // The study gets the tracts just as they were read, and what's written up is just what it found.
+  claim before study.run(studied, _, _) {
+    any tracts.read_table(_) returned table { identical(table.tracts, studied) }
+  }
+
+  claim before report.write(_, written, shown_plan) {
+    any study.run(_, _, used_plan) returned found {
+      identical(found, written) and identical(used_plan, shown_plan)
+    }
+  }
+
+  claim before tract_rows.write(_, written, shown_plan) {
+    any study.run(_, _, used_plan) returned found {
+      identical(found, written) and identical(used_plan, shown_plan)
+    }
+  }
+
   table = load(options.tracts, text => tracts.read_table(text))
   outlines = load(options.boundaries, text => read_boundaries(text, options.id_property))
   plan = options.plan()

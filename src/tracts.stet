@@ -1,6 +1,5 @@
 // Reads the table of tracts, and keeps suppressed values from becoming numbers.
-import csv
-import ./input { BadInput }
+import ./input { BadInput, Row }
 
 // No count, population or margin can be more than everyone on Earth.
 const max_people = 10_000_000_000
@@ -22,9 +21,6 @@ pub type Values = known(Estimate) | suppressed | no_people
 pub data Tract { id: Text, values: Values }
 pub data Table { tracts: List<Tract>, has_population_margins: Bool }
 
-// The numbers in one row, as they're written.
-data Cells { count: Str, population: Str, count_moe: Str, population_moe: Str? }
-
 // What the Census Bureau, other agencies and common tools write in place of a value, in lower case.
 const suppression_marks: List<Text> = [
   "", "-", ".", "*", "**", "***", "*****", "n", "x", "(x)", "s", "(s)", "d", "(d)",
@@ -36,62 +32,90 @@ const suppression_codes: List<F64> = [
   -222222222.0, -333333333.0, -555555555.0, -666666666.0, -888888888.0, -999999999.0,
 ]
 
-// The tracts come back in the order of their ids, so that the order of the rows can't matter.
 pub fn read_table(text: Str) -> Table {
-  var tracts = List<Tract>(), ids = Set<Text>(), has_population_margins = false
-  input.each_row(text, ["tract", "count", "population", "count_moe"], row => {
-    id = input.tract_id(row)
-    if ids.has(id) { fail BadInput { message: "tract {id} is listed twice" } }
-    ids.add(id)
-    cells = cells_of(row)
-    has_population_margins = cells.population_moe is not none
-    tracts.push(Tract { id, values: read_values(cells) })
-  })
+  // Each tract says just what its row does, and no row is dropped.
+  claim if succeeds and rows_of(text) returns rows {
+    (every tract in result.tracts {
+      any row in rows { is_read_from(tract, row) }
+    })
+      and every row in rows {
+        any tract in result.tracts { is_read_from(tract, row) }
+      }
+  }
 
-  if tracts.is_empty() { fail BadInput { message: "it lists no tracts" } }
+  // The tracts come back in the order of their ids, so that the order of the rows can't matter.
+  claim if succeeds {
+    every at in 1..result.tracts.size { result.tracts[at - 1].id < result.tracts[at].id }
+  }
+
+  rows = rows_of(text)
+  if rows.is_empty() { fail BadInput { message: "it lists no tracts" } }
+
+  var tracts = List<Tract>(), ids = Set<Text>()
+  for row in rows {
+    invariant every tract in tracts { ids.has(tract.id) }
+    invariant every a in 0..tracts.size {
+      every b in 0..a { tracts[a].id != tracts[b].id }
+    }
+
+    tract = read_tract(row, ids) catch e { fail e.at_line(row.line) }
+    ids.add(tract.id)
+    tracts.push(tract)
+  }
+
   tracts.sort_by(tract => tract.id[..])
-  Table { tracts, has_population_margins }
+  Table { tracts, has_population_margins: rows[0].cells.has("population_moe") }
 }
 
-fn cells_of(row: csv.Reader) -> Cells {
-  Cells {
-    count: input.cell(row, "count"),
-    population: input.cell(row, "population"),
-    count_moe: input.cell(row, "count_moe"),
-    population_moe: row.get("population_moe")?.trim(),
+pub fn rows_of(text: Str) -> List<Row> {
+  input.read_rows(text, ["tract", "count", "population", "count_moe"], ["population_moe"])
+}
+
+pub spec fn is_read_from(tract: Tract, row: Row) -> Bool {
+  has_population_margin = row.cells.has("population_moe")
+  row.cells.get("tract") is some(id) and id == tract.id and match tract.values {
+    // Each number of an estimate was written out in its cell. So a blank, a mark or a negative code
+    // never becomes zero, or any other number.
+    :known(estimate) => spells(row, "count", F64(estimate.count))
+      and spells(row, "population", F64(estimate.population))
+      and spells(row, "count_moe", estimate.count_margin)
+      and if has_population_margin {
+        spells(row, "population_moe", estimate.population_margin)
+      } else {
+        estimate.population_margin == 0.0
+      }
+
+    :no_people => spells(row, "population", 0.0)
+
+    // A tract is only called suppressed if one of its cells has no number.
+    :suppressed => not is_number(row, "count")
+      or not is_number(row, "population")
+      or not is_number(row, "count_moe")
+      or (has_population_margin and not is_number(row, "population_moe"))
   }
 }
 
-spec fn is_number(cell: Str) -> Bool { cell.to_float() is some(number) and number >= 0.0 }
-
-spec fn spells(cell: Str, value: F64) -> Bool {
-  cell.to_float() is some(number) and number >= 0.0 and number == value
+spec fn is_number(row: Row, column: Str) -> Bool {
+  row.cells.get(column) is some(cell) and cell.to_float() is some(number) and number >= 0.0
 }
 
-fn read_values(cells: Cells) -> Values {
-  // Each number of an estimate was written out in its cell. So a blank, a mark or a negative code
-  // never becomes zero, or any other number.
-  claim if succeeds and result is :known(estimate) {
-    spells(cells.count, F64(estimate.count))
-      and spells(cells.population, F64(estimate.population))
-      and spells(cells.count_moe, estimate.count_margin)
-      and (if cells.population_moe is some(cell) { spells(cell, estimate.population_margin) })
-  }
+spec fn spells(row: Row, column: Str, value: F64) -> Bool {
+  row.cells.get(column) is some(cell) and cell.to_float() is some(number) and 0.0 <= number == value
+}
 
-  claim if succeeds and result is :no_people { spells(cells.population, 0.0) }
+fn read_tract(row: Row, earlier_ids: Set<Text>) -> Tract {
+  claim if succeeds { is_read_from(result, row) and not earlier_ids.has(result.id) }
 
-  // A tract is only called suppressed if one of its cells has no number.
-  claim if succeeds and result is :suppressed {
-    not is_number(cells.count)
-      or not is_number(cells.population)
-      or not is_number(cells.count_moe)
-      or (cells.population_moe is some(cell) and not is_number(cell))
-  }
+  id = input.tract_id(row.cells["tract"])
+  if earlier_ids.has(id) { fail BadInput { message: "tract {id} is listed twice" } }
+  Tract { id, values: read_values(row.cells) }
+}
 
-  count = read_people("count", cells.count)
-  population = read_people("population", cells.population)
-  count_margin = read_number("count_moe", cells.count_moe)
-  population_margin: Margin? = if cells.population_moe is some(cell) {
+fn read_values(cells: Map<Text, Text>) -> Values {
+  count = read_people("count", cells["count"])
+  population = read_people("population", cells["population"])
+  count_margin = read_number("count_moe", cells["count_moe"])
+  population_margin: Margin? = if cells.get("population_moe") is some(cell) {
     read_number("population_moe", cell)
   } else {
     0.0

@@ -24,26 +24,22 @@ test "a zero that's written is a zero" {
   expect values_of("-,0,**,12") == :no_people
 }
 
+// These are the spellings that NOTES.md lists.
+const suppressed_cells: List<Text> = [
+  "", " ", "-", ".", "*", "**", "***", "*****", "N", "X", "(X)", "S", "(S)", "D", "(D)", "NA",
+  "N/A", "#N/A", "NaN", "null", "none", "suppressed", "<5", "<0", "-222222222", "-333333333",
+  "-555555555", "-666666666", "-666666666.0", "-888888888", "-999999999",
+]
+
 test "a suppressed value in any column leaves the tract without an estimate" {
   var cells: List<Text> = ["5", "100", "3", "20"]
-  cells[each(0..4)] = each(
-    "",
-    " ",
-    "-",
-    "N",
-    "(X)",
-    "**",
-    "*****",
-    "NA",
-    "null",
-    "<5",
-    "-666666666",
-    "-666666666.0",
-    "-999999999",
-    "-222222222",
-    "-555555555",
-  )
-  expect values_of(cells.join(",")) == :suppressed
+  cells[each(0..4)] = each(suppressed_cells)
+  row = cells.join(",")
+  expect [row, row.lower_ascii(), row.upper_ascii()].all(text => values_of(text) == :suppressed)
+}
+
+test "a table says whether it has margins for its populations" {
+  expect read_table("{header}a,1,2,3,\n").has_population_margins
 }
 
 test "a cell that's neither a number nor a known mark is a mistake" {

@@ -1,4 +1,5 @@
 // These tests run the real main on a simulated machine.
+import csv
 import server/scenarios { CommandResult, run_command, write_file }
 
 const example_tracts: Str = embed "../example/tracts.csv"
@@ -68,6 +69,15 @@ test "the CSV gives a hot tract's area and survival" with scenarios {
   with_files(example_tracts, example_corners, () => {
     row = run_command("{quick} --csv").stdout.lines().first_where(line => line.starts_with("0511,"))
     expect row is some(line) and line.starts_with("0511,hot,hot 1,") and line.ends_with(",0.0002,1")
+  })
+}
+
+test "some of the example's tracts survive only some of the redraws asked for" with scenarios {
+  with_files(example_tracts, example_corners, () => {
+    rows = csv.rows(run_command("{quick} --csv").stdout, ',')[1..].filter(row => row[2] != "")
+    fifths: List<Text> = ["0", "0.2", "0.4", "0.6", "0.8", "1"]
+    expect rows.all(row => fifths.has(row[8]))
+    expect rows.any(row => row[8] == "1") and rows.any(row => row[8] != "1")
   })
 }
 

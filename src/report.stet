@@ -14,6 +14,13 @@ pub data NamedArea { name: Text, area: Area, survivals: Int }
 
 // Hot areas come first, and the larger before the smaller.
 pub fn name_areas(study: Study) -> List<NamedArea> {
+  // Every area is listed, and with its own count of survivals.
+  claim result.size == study.areas.size and every at, area in study.areas {
+    any each in result {
+      each.area == area and study.survival.by_area.get(at) == each.survivals
+    }
+  }
+
   order = List
     .filled_by(study.areas.size, at => at)
     .sorted_by(at => (study.areas[at].label != :hot, -study.areas[at].tracts.size))

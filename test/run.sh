@@ -5,3 +5,10 @@ set -e
 example=$(dirname "$0")/../example
 "$PROGRAM" "$example/tracts.csv" "$example/corners.csv" > report.txt
 diff "$example/report.txt" report.txt
+
+# Output that can't be written is an error, and not a silent success.
+if [ -c /dev/full ]; then
+  status=0
+  "$PROGRAM" "$example/tracts.csv" "$example/corners.csv" > /dev/full || status=$?
+  test "$status" = 3
+fi

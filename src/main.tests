@@ -1,5 +1,6 @@
 // These tests run the real main on a simulated machine.
 import csv
+import random
 import server/scenarios { CommandResult, run_command, write_file }
 
 const example_tracts: Str = embed "../example/tracts.csv"
@@ -101,6 +102,27 @@ test "the order of the rows doesn't matter" with scenarios {
 
     expect run_command(quick) == before
   })
+}
+
+test "no figure of any tract changes when the rows are shuffled" (seed: u8) with scenarios {
+  set_time_limit(120s)
+  command = "tracts corners --shuffles 1999 --redraws 3 --csv"
+  with_files(example_tracts, example_corners, () => {
+    before = run_command(command)
+    expect before.stdout.contains("hot 1")
+    var rng = random.new(seed)
+    write_file("tracts", with_tracts_shuffled(example_tracts, edit rng))
+    write_file("corners", with_tracts_shuffled(example_corners, edit rng))
+    expect run_command(command) == before
+  })
+}
+
+// Each tract's own rows stay in order, since that's the order of its corners.
+fn with_tracts_shuffled(text: Str, edit rng: random.Rng) -> Text {
+  lines = text.lines()
+  var by_tract = lines[1..].group_by(line => line.cut(',').0).values()
+  rng.shuffle(edit by_tract)
+  "{lines[0]}\n{by_tract.map(rows => rows.join("\n")).join("\n")}"
 }
 
 test "boundaries may be GeoJSON" with scenarios {

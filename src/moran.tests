@@ -58,6 +58,12 @@ test "a random map has tracts that would pass alone, and the correction stops th
   expect found.labels.all(label => label == :not_significant)
 }
 
+test "the seed chooses the shuffles" {
+  first = findings(grid(12), three_bands())
+  expect test_map(grid(12), three_bands(), method) == first
+  expect test_map(grid(12), three_bands(), Method { ..method, seed: 2 }).locals != first.locals
+}
+
 test "Moran's I, worked by hand" {
   // The mean squared score is (9 + 1 + 1 + 4 + 25) / 5 = 8.
   row = Neighbors.of(5, [(0, 1), (1, 2), (2, 3)])

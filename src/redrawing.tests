@@ -1,23 +1,42 @@
 import math
 import ./helpers { grid }
 
-// Returns how many of 40 redraws a hot third of a 9 by 9 map survives.
-fn survivals_with(standard_error: F64) -> Int {
-  rates = List.filled_by(81, tract => Rate {
+// The rates of a 9 by 9 map whose western third is high.
+fn high_west(standard_error: F64) -> List<Rate> {
+  List.filled_by(81, tract => Rate {
     value: if tract % 9 < 3 { 0.5 } else { 0.3 },
     population: 4000.0,
     survey_variance: standard_error.powi(2),
     typical_variance: standard_error.powi(2),
   })
+}
 
-  hot = Area { label: :hot, tracts: List.filled_by(14, at => 9 * (1 + at / 2) + at % 2) }
-  count_survivals(
-    [hot],
-    rates,
-    grid(9),
-    Method { shuffles: 1999, level: 500, seed: 1 },
-    40,
-  ).by_area[0]
+fn western_area() -> Area {
+  Area { label: :hot, tracts: List.filled_by(14, at => 9 * (1 + at / 2) + at % 2) }
+}
+
+// Returns how many of 40 redraws the western area survives.
+fn survivals_with(standard_error: F64) -> Int {
+  method = Method { shuffles: 1999, level: 500, seed: 1 }
+  count_survivals([western_area()], high_west(standard_error), grid(9), method, 40).by_area[0]
+}
+
+test "the survivals are those of one redraw after another, each with its own numbers" {
+  method = Method { shuffles: 999, level: 500, seed: each(2, -7) }
+  redraws: Redraws = each(3, 70)  // These are fewer and more than the parallel parts.
+  (area, rates, neighbors) = (western_area(), high_west(0.08), grid(9))
+  redrawn = List.filled_by(redraws, index => {
+    var rng = random.stream(method.seed, index + 1)
+    scores = steadying.steady(rates.map(rate => redraw(rate, edit rng))).scores
+    moran.test_map(neighbors, scores, method).labels
+  })
+
+  expect count_survivals([area], rates, neighbors, method, redraws) == Survival {
+    by_area: [redrawn.count(labels => area.tracts.count(tract => labels[tract] == :hot) >= 8)],
+    by_tract: List.filled_by(81, tract => {
+      redrawn.count(labels => area.tracts.has(tract) and labels[tract] == :hot)
+    }),
+  }
 }
 
 test "wider margins make an area survive less often" {

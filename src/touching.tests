@@ -61,3 +61,44 @@ test "the strips find what comparing every pair does" (blocks: List<Block>) {
     }
   }
 }
+
+data Point { x: Step, y: Step }
+
+// Says in exact arithmetic whether the point is within `twentieths` / 20 of the edge from a to b.
+fn Point.is_near(self, a: Point, b: Point, twentieths: Int) -> Bool {
+  is_near_an_end = [a, b].any(end => 400 * @dot(end, end) <= twentieths.pow(2))
+  is_beside = a.dot(self, b) > 0 and b.dot(self, a) > 0
+  twice_area = (a.x - @x) * (b.y - @y) - (a.y - @y) * (b.x - @x)
+  is_near_an_end or (is_beside and 400 * twice_area.pow(2) <= twentieths.pow(2) * a.dot(b, b))
+}
+
+// The dot product of the steps from this point to a and to b.
+fn Point.dot(self, a: Point, b: Point) -> Int { (a.x - @x) * (b.x - @x) + (a.y - @y) * (b.y - @y) }
+
+fn has_corner_near(first: [Point; 3], second: [Point; 3], twentieths: Int) -> Bool {
+  [a, b, c] = second
+  first.any(
+    corner => [(a, b), (b, c), (c, a)].any(((from, to)) => corner.is_near(from, to, twentieths))
+  )
+}
+
+test "snapping finds what measuring every corner against every edge does" (
+  triangles: List<[Point; 3]>,
+) {
+  boundaries =
+    triangles.map(corners => Boundary { rings: [ring(corners.map(p => (F64(p.x), F64(p.y))))] })
+  for twentieths in [0, 11, 23, 41] {
+    found = find_neighbors(boundaries, F64(twentieths) / 20.0)
+    for i, a in triangles {
+      for j, b in triangles {
+        expect found.lists[i].has(j)
+          == (i != j and (has_corner_near(a, b, twentieths) or has_corner_near(b, a, twentieths)))
+      }
+    }
+  }
+}
+
+test "a gap is closed on every side" {
+  (x, y) = each((0.0, 4.0), (10.0, 4.0), (4.0, 0.0), (4.0, 10.0))
+  expect touch(rectangle(1.25, 1.25, 9.75, 9.75), rectangle(x, y, x + 1.0, y + 1.0), snap: 0.25)
+}

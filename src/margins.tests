@@ -44,6 +44,29 @@ test "a count of nobody or of everybody isn't taken as exact when the others are
   expect margins[0].is_near(survey_margin(100.0) / 3.0.sqrt(), 1e-9)
 }
 
+test "the usual variance is the median, for tracts of any size" {
+  // Variance × population is 1, 4 and 900 for these, and a third of 4 is the least for the last.
+  estimates = [(100, 10.0), (400, 40.0), (1000, 948.7)].map(((population, error)) => {
+    estimate(population / 2, population, 1.645 * error)
+  })
+
+  expect variances_at(0.5, estimates + [estimate(0, 200, 0.0)])[3].is_near(4.0 / 3.0 / 200.0, 1e-12)
+}
+
+test "a margin is moved all the way even if the higher rates are in the larger tracts" {
+  estimates = [(10, 500), (200, 2000), (2400, 8000)].map(((count, population)) => {
+    estimate(
+      count,
+      population,
+      1.645 * 3.0 * (F64(count * (population - count)) / F64(population)).sqrt(),
+    )
+  })
+
+  for at, variance in variances_at(0.1, estimates) {
+    expect (variance * F64(estimates[at].population)).is_near(9.0 * 0.09, 1e-9)
+  }
+}
+
 test "margins that don't grow with the count are left as they are" {
   fixed = each(0.0, 25.0)
   expect moved_margins([0, 40, 100, 300], _ => fixed).all(margin => margin.is_near(fixed, 1e-9))

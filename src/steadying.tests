@@ -6,6 +6,14 @@ fn rate(count: People, population: People, margin: Margin = 0.0) -> Estimate {
 
 fn steady_all(estimates: [Estimate]) -> Steadied { steady(rates_of(estimates)) }
 
+test "a rate keeps its published margin beside the one at the overall rate" {
+  // At the overall rate of 20%, both margins would be 2 × sqrt(count × 0.8).
+  rates = rates_of([rate(3000, 30_000, 2.0 * 2700.0.sqrt()), rate(5000, 10_000, 100)])
+  expect rates.map(found => (found.value, found.population)) == [(0.1, 30_000.0), (0.5, 10_000.0)]
+  expect (rates[1].survey_variance.sqrt() * 1.645).is_near(0.01, 1e-12)
+  expect (rates[1].typical_variance.sqrt() * 1.645).is_near(0.008, 1e-12)
+}
+
 test "two tracts, worked by hand" {
   // The overall rate is 0.2, the noise is 0.2 × 0.8 / 100 = 0.0016, and the rates' variance is
   // 0.01. So 84% of each difference is kept, and each tract is one standard deviation away.

@@ -75,6 +75,16 @@ pub fn run(tracts: [Tract], boundaries_by_id: Map<Text, Boundary>, plan: Plan) -
     }
   }
 
+  // Each member's rate is its own count over its own population.
+  claim if succeeds {
+    result.rates.size == result.members.size and every at, member in result.members {
+      identical(
+        result.rates[at].value,
+        F64(member.estimate.count) / F64(member.estimate.population),
+      )
+    }
+  }
+
   // Each label agrees with the scores of its tract and that tract's surroundings, and each score
   // with its rate.
   claim if succeeds {

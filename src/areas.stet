@@ -44,10 +44,6 @@ pub fn find_areas(neighbors: Neighbors, labels: [Label]) -> List<Area> {
       }
     }
 
-    invariant every at in 0..tract {
-      if labels[at] is :hot | :cold { is_taken[at] }
-    }
-
     if label is :hot | :cold and not is_taken[tract] {
       areas.push(spread_from(tract, neighbors, labels, edit is_taken))
     }

@@ -2,7 +2,7 @@
 
 ## Open questions
 - **Is 5% the limit on false alarms for every map?** The spec gives no figure for rule 5. If a third
-  of the tracts expect a count of only about five, 6% to 9% of made-up maps with no pattern show an
+  of the tracts expect a count of only 3 to 5, up to 9% of made-up maps with no pattern show an
   area. It's nearly always a cold one among the *other* tracts, since the noisy ones can't score as
   low. Shuffling only among tracts of like precision should cure that, but would hide a real
   difference between a district of small tracts and the rest, so it isn't done.
@@ -36,7 +36,7 @@
 - A tract with an estimate and no boundary is refused, since its id is probably misspelled. A boundary
   with no tract is ignored, so a state's file can serve one county.
 - A margin is moved to the overall rate only as far as the table's margins are seen to grow with
-  their counts, so fixed margins stay about as they are. A count within 4 of nobody or of everybody
+  their counts, so fixed margins stay about as they are. A count within 3 of nobody or of everybody
   gets at least a third of the usual variance for its population, even if its margin is 0.
 - If the rates differ no more than noise would explain, by the published margins or by the moved
   ones, every steadied rate is the overall rate, and nothing is hot or cold.

@@ -51,15 +51,34 @@ output couldn't be written. A map of 85,000 tracts takes under 10 seconds on fou
 5. Hot tracts that touch form an area, as do cold ones. Steps 2 to 4 are repeated on 200 redraws.
 
 ## What's proved, and what's tested
-Proved, for every input:
+Proved for every input, of any run that gives an answer:
 - Being neighbors is mutual. Finding which boundaries touch is only tested.
 - A tract with no neighbors is never labeled hot or cold, and is in no area.
-- A count, population or margin is only used if its cell spells out that number, so a blank, a mark or
-  a negative code is never read as zero. Only tracts with all their numbers are studied. Splitting the
-  file into cells is only tested.
+- A count, population or margin is only used if its own cell spells out that number, so a blank, a
+  mark or a negative code is never read as zero. With no `population_moe` column, that margin is 0.
+  The tracts that are studied are just those that have people and all their numbers, and they're read
+  in the order of their ids. Splitting the file into rows and cells is only tested.
+- A hot tract's rate is above the overall rate, and so are its surroundings, in that its neighbors'
+  scores add up to more than zero. A cold tract's are both below. A score is never on the other side
+  from its rate. The overall rate and the size of a score are only tested.
 - Every tract in an area has passed the correction, for the number of tracts that have neighbors. The
-  correction's cutoff is the most generous that the method allows. The p-values are only tested.
-- Each area is connected, and is all hot or all cold. That it's complete is only tested.
+  correction's cutoff is the most generous that the method allows, and a tract that passes and is on
+  its surroundings' side gets its label. A p-value is twice the rarer tail of the shuffles. Counting
+  those tails is only tested.
+- Each area is connected, and is all hot or all cold, and every hot or cold tract is in one. That two
+  areas never overlap, or touch with the same label, is only tested.
 
-Only tested: the steadying, the shuffles (against a plain version and exact odds), the redraws, the
-printed output, that row order doesn't matter, and that maps of pure noise seldom show an area.
+These proofs reach as far as the findings that are handed to the report and to `--csv`. Turning those
+into text is only tested, figure by figure.
+
+Also only tested: reading boundaries and options, the steadying, the redraws, and that the same seed
+gives the same answer whatever the order of the tracts. The geometry, the shuffles and the redraws are
+each compared with a plain version. Indexes and sums that aren't proved safe are checked as the program
+runs, and so is that a score is finite. It stops if such a check fails.
+
+That noise doesn't make a spot is tested on made-up maps of 900 tracts with no pattern, whose west side
+has small populations or wide margins (test/cities.stet). In seven kinds of city, at most 3% of 2,000
+maps show an area. In three others, where a western tract expects a count of 3 to 5, 6% to 9% do,
+nearly always a cold one outside the west. So **doubt a small cold area when the thing counted is rare
+and the tracts differ greatly in size**. The ordinary tests try five of the cities, and
+slow/false_alarms.stet tries them all.

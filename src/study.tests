@@ -5,18 +5,23 @@ import ./tracts { Values }
 const side = 10
 const plan = Plan { method: Method { shuffles: 9999, level: 500, seed: 1 }, redraws: 1, snap: 0.0 }
 
-fn squares() -> Map<Text, Boundary> {
-  Map.of(List.filled_by(side * side, at => at), at => {
-    (x, y) = (F64(at % side), F64(at / side))
+fn squares(width: Size = side) -> Map<Text, Boundary> {
+  Map.of(List.filled_by(width * width, at => at), at => {
+    (x, y) = (F64(at % width), F64(at / width))
     ("{at}", rectangle(x, y, x + 1.0, y + 1.0))
   })
 }
 
 // Studies a square city, whose tracts get their values by column and row.
-fn study_city(values_at: fn(Int, Int) -> Values) -> Study {
-  tracts =
-    List.filled_by(side * side, at => Tract { id: "{at}", values: values_at(at % side, at / side) })
-  run(tracts, squares(), plan)
+fn study_city(values_at: fn(Int, Int) -> Values) -> Study { study_city_of(side, values_at) }
+
+fn study_city_of(width: Size, values_at: fn(Int, Int) -> Values) -> Study {
+  tracts = List.filled_by(width * width, at => Tract {
+    id: "{at}",
+    values: values_at(at % width, at / width),
+  })
+
+  run(tracts, squares(width), plan)
 }
 
 fn known(count: Int, population: Int, count_margin: F64 = 0.0) -> Values {
@@ -86,4 +91,16 @@ test "only a tract with an estimate needs a boundary" {
   }
 
   expect run([Tract { id: "0", values: :suppressed }], squares(), plan) fails BadInput { .. }
+}
+
+// This is a block of 3 by 3 tracts in the east of a city that's 20 wide.
+fn is_in_enclave(x: Int, y: Int) -> Bool { 14 <= x < 17 and 8 <= y < 11 }
+
+test "where nearly every count is zero, the larger tracts aren't a cold area" {
+  study = study_city_of(20, (x, y) => {
+    if is_in_enclave(x, y) { return known(900, 4000, 220) }
+    known(0, if x < 5 { 6000 } else { 3000 }, 12)
+  })
+
+  expect study.areas.map(area => (area.label, area.tracts.size)) == [(:hot, 9)]
 }

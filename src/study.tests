@@ -104,3 +104,21 @@ test "where nearly every count is zero, the larger tracts aren't a cold area" {
 
   expect study.areas.map(area => (area.label, area.tracts.size)) == [(:hot, 9)]
 }
+
+type Tenths = Int where 0 <= it <= 10
+type Tens = Int where 1 <= it <= 800
+
+test "the rate that nearly all of the map shares is never an area, whatever the tracts' sizes" (
+  usual: Tenths,
+  in_enclave: Tenths,
+  sizes: [Tens; 4],
+  margins: [u8; 4],
+) {
+  study = study_city_of(20, (x, y) => {
+    if is_in_enclave(x, y) { return known(400 * in_enclave, 4000) }
+    district = x / 5
+    known(usual * sizes[district], 10 * sizes[district], F64(margins[district]))
+  })
+
+  expect study.areas.all(area => area.tracts.all(at => is_in_enclave(at % 20, at / 20)))
+}

@@ -40,7 +40,8 @@
   gets at least a third of the usual variance for its population, even if its margin is 0.
 - If the rates differ no more than noise would explain, by the published margins or by the moved
   ones, every steadied rate is the overall rate, and nothing is hot or cold.
-- A shuffle that ties with the real map counts against the cluster.
+- A shuffle that ties with the real map counts against the cluster. Equal rates tie even if their
+  scores differ, so where most counts are zero, a district of zeros isn't cold.
 - A redrawn rate is normal, with its published margin, and is held between 0 and 1. Every redraw
   reuses the real map's shuffles, so with margins of zero an area always survives.
 - "Centered" is the ninth of the map that holds the mean of an area's tract centers. It takes x to

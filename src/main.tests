@@ -57,8 +57,8 @@ test "the CSV leaves blank what isn't known or wasn't tested" with scenarios {
   with_files(table, three_triangles, () => {
     expect run_command("{quick} --csv").stdout.lines() == [
       "tract,label,area,rate,steadied_rate,neighbors,moran_i,p_value,survival",
-      `"'=d","suppressed","","","","","","",""`,               // A spreadsheet mustn't run this id.
-      "a,not_significant,,0.1,0.1083076923,1,0.3462,0.9972,",  // This is twice about a half.
+      `"'=d","suppressed","","","","","","",""`,          // A spreadsheet mustn't run this id.
+      "a,not_significant,,0.1,0.1083076923,1,0.3462,1,",  // Half of the shuffles tie.
       "b,not_significant,,0.3,0.3027692308,1,0.3462,1,",
       "c,no_neighbors,,0.8,0.7889230769,0,,,",
       "e,no_people,,,,,,,",

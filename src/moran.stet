@@ -4,6 +4,7 @@ import random
 import ./correction { Chances, Level }
 import ./neighbors { Neighbors }
 import ./shuffling { Shuffles, Tally }
+import ./ties
 
 pub data Method { shuffles: Shuffles, level: Level, seed: Int }
 
@@ -20,9 +21,9 @@ pub data Findings { locals: List<Local?>, labels: List<Label> }
 pub fn Method.outcomes(self) -> Chances { @shuffles + 1 }
 
 // With a tract's own score held still, its Moran's I depends only on the sum of its neighbors'. So
-// the shuffles compare those sums.
-pub fn test_map(neighbors: Neighbors, scores: [Int], method: Method) -> Findings {
-  require scores.size == neighbors.lists.size
+// the shuffles compare those sums. The rates only say which tracts are tied.
+pub fn test_map(neighbors: Neighbors, rates: [F64], scores: [Int], method: Method) -> Findings {
+  require rates.size == neighbors.lists.size, scores.size == neighbors.lists.size
 
   claim result.labels.size == scores.size and result.locals.size == scores.size
 
@@ -59,13 +60,15 @@ pub fn test_map(neighbors: Neighbors, scores: [Int], method: Method) -> Findings
   sums = shuffling.neighbor_sums(neighbors, scores)
   var rng = random.stream(method.seed, 0)
   tallies = shuffling.tally(neighbors, scores, method.shuffles, edit rng)
+  tied = ties.tally(neighbors, rates, method.shuffles)
   locals: List<Local?> = List.filled_by(scores.size, tract => {
     if neighbors.lists[tract].is_empty() { return none }
+    tally = tallies[tract].at_least(tied[tract])
     Local {
       score: scores[tract],
       neighbor_sum: sums[tract],
-      tally: tallies[tract],
-      chances: two_sided_chances(tallies[tract], method),
+      tally,
+      chances: two_sided_chances(tally, method),
     }
   })
 

@@ -2,7 +2,10 @@ import ./helpers { grid }
 
 const method = Method { shuffles: 9999, level: 500, seed: 1 }
 
-fn findings(neighbors: Neighbors, scores: [Int]) -> Findings { test_map(neighbors, scores, method) }
+// The rates are tied just where the scores are.
+fn findings(neighbors: Neighbors, scores: [Int], seed: Int = method.seed) -> Findings {
+  test_map(neighbors, scores.map(score => F64(score)), scores, Method { ..method, seed })
+}
 
 // Scores for a 12 by 12 grid, which are high in its first 4 columns and low in its last 4.
 fn three_bands() -> List<Int> { List.filled_by(144, tract => 10 - 10 * (tract % 12 / 4)) }
@@ -60,8 +63,8 @@ test "a random map has tracts that would pass alone, and the correction stops th
 
 test "the seed chooses the shuffles" {
   first = findings(grid(12), three_bands())
-  expect test_map(grid(12), three_bands(), method) == first
-  expect test_map(grid(12), three_bands(), Method { ..method, seed: 2 }).locals != first.locals
+  expect findings(grid(12), three_bands()) == first
+  expect findings(grid(12), three_bands(), seed: 2).locals != first.locals
 }
 
 test "Moran's I, worked by hand" {

@@ -32,8 +32,10 @@ pub fn count_survivals(
     nothing,
     (edit survival, index) => {
       var rng = random.stream(method.seed, index + 1)
-      scores = steadying.steady(rates.map(rate => redraw(rate, edit rng))).scores
-      survival.record(areas, moran.test_map(neighbors, scores, method).labels)
+      redrawn = rates.map(rate => redraw(rate, edit rng))
+      scores = steadying.steady(redrawn).scores
+      findings = moran.test_map(neighbors, redrawn.map(rate => rate.value), scores, method)
+      survival.record(areas, findings.labels)
     },
     (edit survival, take other) => survival.merge(other),
   )

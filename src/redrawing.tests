@@ -27,8 +27,9 @@ test "the survivals are those of one redraw after another, each with its own num
   (area, rates, neighbors) = (western_area(), high_west(0.08), grid(9))
   redrawn = List.filled_by(redraws, index => {
     var rng = random.stream(method.seed, index + 1)
-    scores = steadying.steady(rates.map(rate => redraw(rate, edit rng))).scores
-    moran.test_map(neighbors, scores, method).labels
+    moved = rates.map(rate => redraw(rate, edit rng))
+    scores = steadying.steady(moved).scores
+    moran.test_map(neighbors, moved.map(rate => rate.value), scores, method).labels
   })
 
   expect count_survivals([area], rates, neighbors, method, redraws) == Survival {

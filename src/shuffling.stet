@@ -70,6 +70,10 @@ fn Tally.add(edit self, shuffled_sum: Int, real_sum: Int, times: Int) {
   if shuffled_sum <= real_sum { @as_low += times }
 }
 
+pub fn Tally.at_least(self, least: Tally) -> Tally {
+  Tally { as_high: max(@as_high, least.as_high), as_low: max(@as_low, least.as_low) }
+}
+
 fn group_by_degree(degrees: [Size], sums: [Int]) -> List<Group> {
   var by_degree = Map<Size, List<Size>>()
   for tract, degree in degrees { by_degree.get_or_insert(degree, []).push(tract) }

@@ -104,7 +104,7 @@ pub fn run(tracts: [Tract], boundaries_by_id: Map<Text, Boundary>, plan: Plan) -
   neighbors = touching.find_neighbors(boundaries, plan.snap)
   rates = steadying.rates_of(members.map(member => member.estimate))
   steadied = steadying.steady(rates)
-  findings = moran.test_map(neighbors, steadied.scores, plan.method)
+  findings = moran.test_map(neighbors, rates.map(rate => rate.value), steadied.scores, plan.method)
   found = areas.find_areas(neighbors, findings.labels)
   survival = redrawing.count_survivals(found, rates, neighbors, plan.method, plan.redraws)
   Study { members, boundaries, neighbors, rates, steadied, findings, areas: found, survival }

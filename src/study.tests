@@ -122,3 +122,11 @@ test "the rate that nearly all of the map shares is never an area, whatever the 
 
   expect study.areas.all(area => area.tracts.all(at => is_in_enclave(at % 20, at / 20)))
 }
+
+test "an enclave is found though the rest of the map is zero, give or take 12" {
+  study = study_city_of(20, (x, y) => {
+    if is_in_enclave(x, y) { known(200, 4000, 100) } else { known(0, 4000, 12) }
+  })
+
+  expect study.areas.map(area => (area.label, area.tracts.size)) == [(:hot, 9)]
+}

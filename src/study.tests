@@ -130,3 +130,19 @@ test "an enclave is found though the rest of the map is zero, give or take 12" {
 
   expect study.areas.map(area => (area.label, area.tracts.size)) == [(:hot, 9)]
 }
+
+test "an enclave that's two margins from the rest is found, however quiet the rest is" (
+  usual: Tenths,
+  usual_margin: u8,
+  enclave_margin: u8,
+  is_higher: Bool,
+) {
+  gap = 2 * Int(max(usual_margin, enclave_margin)) + 100
+  is_hot = 400 * usual < gap or (is_higher and 400 * usual + gap <= 4000)
+  study = study_city_of(20, (x, y) => {
+    if not is_in_enclave(x, y) { return known(400 * usual, 4000, F64(usual_margin)) }
+    known(400 * usual + if is_hot { gap } else { -gap }, 4000, F64(enclave_margin))
+  })
+
+  expect study.findings.labels[9 * 20 + 15] == if is_hot { :hot } else { :cold }
+}

@@ -39,7 +39,10 @@
   their counts, so fixed margins stay about as they are. A count within 3 of nobody or of everybody
   gets at least a third of the usual variance for its population, even if its margin is 0.
 - If the rates differ no more than noise would explain, by the published margins or by the moved
-  ones, every steadied rate is the overall rate, and nothing is hot or cold.
+  ones, every steadied rate is the overall rate, and nothing is hot or cold. That has to be so of the
+  map as a whole, and also of each tract taken with its neighbors, so an enclave among zeros is found.
+- The pull toward the overall rate is set for the whole map. So if the rest of it is very even, an
+  area's steadied rate may be close to the overall rate, or equal to it.
 - A shuffle that ties with the real map counts against the cluster. Equal rates tie even if their
   scores differ, so where most counts are zero, a district of zeros isn't cold.
 - A redrawn rate is normal, with its published margin, and is held between 0 and 1. Every redraw

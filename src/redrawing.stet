@@ -33,7 +33,7 @@ pub fn count_survivals(
     (edit survival, index) => {
       var rng = random.stream(method.seed, index + 1)
       redrawn = rates.map(rate => redraw(rate, edit rng))
-      scores = steadying.steady(redrawn).scores
+      scores = steadying.steady(redrawn, neighbors).scores
       findings = moran.test_map(neighbors, redrawn.map(rate => rate.value), scores, method)
       survival.record(areas, findings.labels)
     },

@@ -28,7 +28,7 @@ test "the survivals are those of one redraw after another, each with its own num
   redrawn = List.filled_by(redraws, index => {
     var rng = random.stream(method.seed, index + 1)
     moved = rates.map(rate => redraw(rate, edit rng))
-    scores = steadying.steady(moved).scores
+    scores = steadying.steady(moved, neighbors).scores
     moran.test_map(neighbors, moved.map(rate => rate.value), scores, method).labels
   })
 

@@ -59,7 +59,7 @@ fn verdict(study: Study) -> Text {
   hot = study.areas.count(area => area.label == :hot)
   cold = study.areas.size - hot
   finding = if study.steadied.is_all_noise {
-    "No hot or cold areas: the rates differ no more than small populations and margins of error would explain."
+    "No hot or cold areas: the rates differ no more, on the whole, than small populations and margins of error would explain."
   } else if study.areas.is_empty() {
     "No hot or cold areas: no part of the map stands out from chance."
   } else {

@@ -2,11 +2,15 @@
 // to the overall rate.
 import math
 import ./margins
+import ./neighbors { Neighbors }
 import ./tracts { Estimate }
 
 // Scores are whole millionths, so that a sum of them is the same in any order, and a tie between
 // two sums is exact.
 pub const score_scale = 1e6
+
+// This is the most often that noise alone may seem to set some place apart from the map.
+const chance_of_standing_out = 0.05
 
 pub data Rate {
   value: F64,
@@ -44,8 +48,8 @@ fn Rate.noise_variance(self, overall: F64, from_survey: F64) -> F64 {
 // A score is how far a steadied rate is from the overall rate, measured in that steadied rate's own
 // standard deviations (Assunção and Reis, 1999). Steadied rates themselves mustn't be shuffled:
 // those of large tracts vary more, so a district of large tracts would stand out by chance.
-pub fn steady(rates: [Rate]) -> Steadied {
-  require not rates.is_empty()
+pub fn steady(rates: [Rate], neighbors: Neighbors) -> Steadied {
+  require not rates.is_empty(), rates.size == neighbors.lists.size
 
   // A score is above or below zero only if its rate is on that side of the overall rate.
   claim result.scores.size == rates.size and every at, score in result.scores {
@@ -55,11 +59,12 @@ pub fn steady(rates: [Rate]) -> Steadied {
 
   overall = math.sum_of(rates, rate => rate.value * rate.population)
     / math.sum_of(rates, rate => rate.population)
-  real_variance = variance_beyond_noise(rates, overall, rate => rate.typical_variance)
+  real_variance = max(variance_beyond_noise(rates, overall, rate => rate.typical_variance), 0.0)
 
   // Moving the margins mustn't find differences that the published ones would explain.
   beyond_published = variance_beyond_noise(rates, overall, rate => rate.survey_variance)
-  if real_variance <= 0.0 or beyond_published <= 0.0 {
+  varies_widely = real_variance > 0.0 and beyond_published > 0.0
+  if not varies_widely and not stands_out_somewhere(rates, neighbors, overall) {
     return Steadied {
       overall,
       is_all_noise: true,
@@ -92,4 +97,33 @@ fn variance_beyond_noise(rates: [Rate], overall: F64, from_survey: fn(Rate) -> F
   }
 
   excess / total_weight
+}
+
+// Says whether some tract and its neighbors, taken together, are too far from the overall rate to
+// be chance. The whole map's variance can't show that, since each tract that's well within its
+// margin counts against it, and a count of zero usually is.
+fn stands_out_somewhere(rates: [Rate], neighbors: Neighbors, overall: F64) -> Bool {
+  if overall <= 0.0 or overall >= 1.0 { return false }
+
+  // This errs on the high side, since only the tracts that are beyond their noise count toward it.
+  // With less, the precise tracts of a noisy map would stand out for their ordinary differences.
+  real_variance = math.sum_of(rates, rate => {
+    max((rate.value - overall).powi(2) / rate.widest_noise(overall) - 1.0, 0.0)
+  }) / math.sum_of(rates, rate => 1.0 / rate.widest_noise(overall))
+
+  deviations =
+    rates.map(rate => (rate.value - overall) / (real_variance + rate.widest_noise(overall)).sqrt())
+
+  var farthest = 0.0
+  for tract, list in neighbors.lists {
+    sum = deviations[tract] + math.sum_of(list, other => deviations[other])
+    farthest = max(farthest, sum.abs() / F64(list.size + 1).sqrt())
+  }
+
+  // The two-sided p-value is multiplied by the number of places that were tried (Bonferroni).
+  (farthest / 2.0.sqrt()).erfc() * F64(rates.size) <= chance_of_standing_out
+}
+
+fn Rate.widest_noise(self, overall: F64) -> F64 {
+  @noise_variance(overall, max(@survey_variance, @typical_variance))
 }

@@ -4,7 +4,9 @@ fn rate(count: People, population: People, margin: Margin = 0.0) -> Estimate {
   Estimate { count, population, count_margin: margin, population_margin: 0.0 }
 }
 
-fn steady_all(estimates: [Estimate]) -> Steadied { steady(rates_of(estimates)) }
+fn steady_islands(rates: [Rate]) -> Steadied { steady(rates, Neighbors.of(rates.size, [])) }
+
+fn steady_all(estimates: [Estimate]) -> Steadied { steady_islands(rates_of(estimates)) }
 
 test "a rate keeps its published margin beside the one at the overall rate" {
   // At the overall rate of 20%, both margins would be 2 × sqrt(count × 0.8).
@@ -46,7 +48,7 @@ test "steadying never overshoots, and a score is on its rate's side" (
   rest: List<Estimate>,
 ) {
   rates = rates_of(rest + [first])
-  steadied = steady(rates)
+  steadied = steady_islands(rates)
   for at, raw in rates {
     (low, high) = (min(raw.value, steadied.overall), max(raw.value, steadied.overall))
     expect low - 1e-15 <= steadied.rates[at] <= high + 1e-15
@@ -64,5 +66,23 @@ test "it's all noise if either the published margins or the moved ones say so" {
   (survey_variance, typical_variance) = each((0.01, 0.0), (0.0, 0.01))
   rates =
     [0.1, 0.3].map(value => Rate { value, population: 100.0, survey_variance, typical_variance })
-  expect steady(rates).is_all_noise
+  expect steady_islands(rates).is_all_noise
+}
+
+test "it isn't all noise if a few tracts that touch are too far out, by their wider margins" {
+  (survey_variance, typical_variance) = each((1e-4, 1e-4), (1e-4, 1e-6), (1e-6, 1e-4))
+  (errors, stands_out) = each((1.81, false), (1.83, true), (-1.81, false), (-1.83, true))
+
+  // Four of 100 tracts are that many standard errors from 50%. With 100 places to try, chance
+  // allows 3.48, and the four together reach 2 × errors / sqrt(1 + 4 × (errors² - 1) / 100).
+  gap = errors * 0.01
+  rates = List.filled_by(100, at => Rate {
+    value: if at < 4 { 0.5 + gap } else { 0.5 - gap * 4.0 / 96.0 },
+    population: 1e10,
+    survey_variance,
+    typical_variance,
+  })
+
+  expect steady(rates, Neighbors.of(100, [(0, 1), (0, 2), (0, 3)])).is_all_noise != stands_out
+  expect steady_islands(rates).is_all_noise
 }

@@ -103,7 +103,7 @@ pub fn run(tracts: [Tract], boundaries_by_id: Map<Text, Boundary>, plan: Plan) -
   boundaries = boundaries_of(members, boundaries_by_id)
   neighbors = touching.find_neighbors(boundaries, plan.snap)
   rates = steadying.rates_of(members.map(member => member.estimate))
-  steadied = steadying.steady(rates)
+  steadied = steadying.steady(rates, neighbors)
   findings = moran.test_map(neighbors, rates.map(rate => rate.value), steadied.scores, plan.method)
   found = areas.find_areas(neighbors, findings.labels)
   survival = redrawing.count_survivals(found, rates, neighbors, plan.method, plan.redraws)

@@ -7,7 +7,6 @@ import ../src/study { Plan }
 import ../src/tracts { Estimate, Tract }
 
 const side = 30
-const west_columns = 10
 const sigma = 0.35  // of the logarithms of the true rates
 
 const plan = Plan {
@@ -23,17 +22,19 @@ type Survey = growing | fixed | census
 
 // A city's western tracts have from `people` to twice as many, and the rest 4,000 to 7,000. Each
 // true rate is drawn on its own, around `rate`.
-pub table City  | people: Int | rate: F64 | survey: Survey | west_error: F64 | error: F64 {
-  small_west    | 800         | 0.02      | :growing       | 6.0             | 6.0
-  wide_west     | 3700        | 0.02      | :growing       | 10.0            | 3.0
-  wide_margins  | 800         | 0.02      | :growing       | 10.0            | 10.0
-  fixed_margins | 800         | 0.02      | :fixed         | 25.0            | 25.0
-  near_everyone | 800         | 0.98      | :census        | 6.0             | 6.0
-  common        | 150         | 0.15      | :census        | 5.0             | 5.0
-  very_rare     | 800         | 0.001     | :growing       | 4.0             | 4.0
-  rare          | 800         | 0.004     | :growing       | 4.0             | 4.0
-  tiny_west     | 100         | 0.02      | :growing       | 6.0             | 6.0
-  least_margins | 300         | 0.01      | :growing       | 2.0             | 2.0
+pub table City | people: Int | rate: F64 | survey: Survey | west_error: F64 | error: F64
+    | west_columns: Int {
+  small_west    | 800  | 0.02  | :growing | 6.0  | 6.0  | 10
+  wide_west     | 3700 | 0.02  | :growing | 10.0 | 3.0  | 10
+  wide_margins  | 800  | 0.02  | :growing | 10.0 | 10.0 | 10
+  fixed_margins | 800  | 0.02  | :fixed   | 25.0 | 25.0 | 10
+  near_everyone | 800  | 0.98  | :census  | 6.0  | 6.0  | 10
+  common        | 150  | 0.15  | :census  | 5.0  | 5.0  | 10
+  very_rare     | 800  | 0.001 | :growing | 4.0  | 4.0  | 10
+  rare          | 800  | 0.004 | :growing | 4.0  | 4.0  | 10
+  tiny_west     | 100  | 0.02  | :growing | 6.0  | 6.0  | 10
+  least_margins | 300  | 0.01  | :growing | 2.0  | 2.0  | 10
+  mostly_least  | 300  | 0.01  | :growing | 2.0  | 2.0  | 27
 }
 
 fn City.standard_error(self, is_west: Bool, count: F64, population: F64) -> F64 {
@@ -94,7 +95,7 @@ pub fn City.false_alarms(self, maps: Int) -> FalseAlarms {
     var rng = random.stream(Int(self), map)
     tracts = List.filled_by(side * side, at => Tract {
       id: "{at}",
-      values: :known(@draw_estimate(at % side < west_columns, edit rng)),
+      values: :known(@draw_estimate(at % side < @west_columns, edit rng)),
     })
 
     study.run(tracts, squares, plan).areas.flat_map(area => area.tracts)
@@ -102,7 +103,7 @@ pub fn City.false_alarms(self, maps: Int) -> FalseAlarms {
 
   found = FalseAlarms {
     anywhere: reported.count(tracts => not tracts.is_empty()),
-    in_west: reported.count(tracts => tracts.any(at => at % side < west_columns)),
+    in_west: reported.count(tracts => tracts.any(at => at % side < @west_columns)),
   }
 
   Console.print(

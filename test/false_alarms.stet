@@ -4,7 +4,14 @@ import ./cities { City }
 const maps = 400
 
 fn main() -> u8 {
-  tried: List<City> = [:small_west, :wide_west, :wide_margins, :fixed_margins, :near_everyone]
+  tried: List<City> = [
+    :small_west,
+    :wide_west,
+    :wide_margins,
+    :fixed_margins,
+    :near_everyone,
+    :mostly_least,
+  ]
   failures = tried.count(city => city.false_alarms(maps).anywhere > maps / 20)
   if failures == 0 { 0 } else { 1 }
 }

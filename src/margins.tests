@@ -25,6 +25,12 @@ test "a rate's margin follows the Census Bureau's formulas" {
   expect (published_variance(estimate(200, 1000, 30, 200)).sqrt() * 1.645).is_near(0.05, 1e-12)
 }
 
+test "margins that cancel in the Bureau's formula leave nothing" {
+  // In each, the count's margin is just its share of the population's.
+  expect published_variance(estimate(476, 1104, 119, 276)) == 0.0
+  expect published_variance(estimate(150, 2200, 15, 220)) == 0.0
+}
+
 test "tracts that were surveyed alike get the same margin, whatever their counts" {
   margins = moved_margins([5, 40, 100, 300, 990], count => survey_margin(count))
   expect margins.all(margin => margin.is_near(survey_margin(100.0), 1e-9))

@@ -31,6 +31,22 @@ test "margins that cancel in the Bureau's formula leave nothing" {
   expect published_variance(estimate(150, 2200, 15, 220)) == 0.0
 }
 
+test "the formula is the one that exact arithmetic chooses, at the line and beside it" (
+  part: u8,
+  rest: u8,
+  size: u8,
+  width: u8,
+) {
+  whole = Int(part) + Int(rest) + 1
+  (count, population) = (Int(part) * (Int(size) + 1), whole * (Int(size) + 1))
+  count_margin = max(Int(part) * Int(width) + each(-1, 0, 1), 0)
+  population_margin = whole * Int(width)
+  (own, share) = (i128(count_margin * population), i128(count * population_margin))
+  exact = if own >= share { own * own - share * share } else { own * own + share * share }
+  found = published_variance(estimate(count, population, F64(count_margin), F64(population_margin)))
+  expect (found * 1.645.powi(2) * F64(population).powi(4)).is_near(F64(exact), F64(exact) * 1e-9)
+}
+
 test "tracts that were surveyed alike get the same margin, whatever their counts" {
   margins = moved_margins([5, 40, 100, 300, 990], count => survey_margin(count))
   expect margins.all(margin => margin.is_near(survey_margin(100.0), 1e-9))

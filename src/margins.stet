@@ -17,16 +17,17 @@ const least_share_of_usual = 1.0 / 3.0
 // negative.
 pub fn published_variance(estimate: Estimate) -> F64 {
   population = F64(estimate.population)
-  value = F64(estimate.count) / population
-  from_count = (estimate.count_margin / errors_per_margin).powi(2)
-  from_population = (value * estimate.population_margin / errors_per_margin).powi(2)
+
+  // Nothing is divided until these are compared, so that rounding can't choose the formula.
+  from_count = (estimate.count_margin * population).powi(2)
+  from_population = (estimate.population_margin * F64(estimate.count)).powi(2)
   variance = if from_count >= from_population {
     from_count - from_population
   } else {
     from_count + from_population
   }
 
-  variance / population.powi(2)
+  variance / (errors_per_margin * population.powi(2)).powi(2)
 }
 
 // Returns the variance that each estimate would have had, if it had come out at the overall rate.

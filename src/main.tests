@@ -181,3 +181,34 @@ test "damaged input is studied or refused, and never crashes" (
     expect result.exit_code == if result.stdout.is_empty() { 1 } else { 0 }
   })
 }
+
+// Returns where the report puts the one hot area of a city that's 18 tracts wide and 6 tall. That
+// area is in the three columns from `hot_from`, and column x begins at `left_of(x)`.
+fn hot_place(hot_from: Int, is_suppressed: fn(Int) -> Bool, left_of: fn(Int) -> Int) -> Text {
+  var table: Text = header, corners = "tract,x,y\n", place = ""
+  for x in 0..18 {
+    for y in 0..6 {
+      count = if hot_from <= x < hot_from + 3 and 1 <= y < 5 { 500 + y } else { 100 }
+      table += "{x}/{y},{if is_suppressed(x) { "" } else { "{count}" }},1000,10\n"
+      for (right, up) in [(0, 0), (1, 0), (1, 1), (0, 1)] {
+        corners += "{x}/{y},{left_of(x + right)},{y + up}\n"
+      }
+    }
+  }
+
+  with_files(table, corners, () => {
+    report = run_command("tracts corners --shuffles 9999 --redraws 1").stdout
+    row = report.lines().first_where(line => line.starts_with("hot 1 ")) else panic("{report}")
+    place = row.words().list()[2]
+  })
+
+  place
+}
+
+test "an area in the east is still there when the west is suppressed" with scenarios {
+  expect hot_place(12, x => x < 12, x => x) == "east"
+}
+
+test "an area in the east is still there when the map crosses the 180th meridian" with scenarios {
+  expect hot_place(14, _ => false, x => if x < 5 { 175 + x } else { x - 185 }) == "east"
+}

@@ -212,3 +212,21 @@ test "an area in the east is still there when the west is suppressed" with scena
 test "an area in the east is still there when the map crosses the 180th meridian" with scenarios {
   expect hot_place(14, _ => false, x => if x < 5 { 175 + x } else { x - 185 }) == "east"
 }
+
+type Longitude = Int where -180 <= it < 180
+type Columns = Int where 0 <= it <= 6
+
+test "an area's place doesn't depend on what's suppressed, or on where the city is" (
+  suppressed_in_west: Columns,
+  suppressed_in_east: Columns,
+  longitude: Longitude,
+) with scenarios {
+  set_time_limit(120s)
+  (hot_from, place) = each((1, "west"), (7, "middle"), (14, "east"))
+  expect place == hot_place(
+    hot_from,
+    x => (x < suppressed_in_west or x >= 18 - suppressed_in_east)
+      and not (hot_from <= x < hot_from + 3),
+    x => (longitude + x + 180) % 360 - 180,
+  )
+}

@@ -47,6 +47,8 @@
   scores differ, so where most counts are zero, a district of zeros isn't cold.
 - A redrawn rate is normal, with its published margin, and is held between 0 and 1. Every redraw
   reuses the real map's shuffles, so with margins of zero an area always survives.
-- "Centered" is the ninth of the map that holds the mean of an area's tract centers. It takes x to
-  grow eastward and y northward, so a map that crosses the 180th meridian should be projected first.
+- "Centered" is the ninth of the map that holds the mean of an area's tract centers. The map reaches
+  to the outermost centers, counting suppressed tracts but not those with no people, so a distant
+  island stretches it. It takes x to grow eastward and y northward. A map in degrees may cross the
+  180th meridian, though two tracts that meet only at 180 and -180 aren't neighbors.
 - In `--csv`, an id that a spreadsheet would run as a formula gets a `'` before it.

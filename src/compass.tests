@@ -11,3 +11,10 @@ test "x grows to the east, and y to the north" {
 test "a single row has no north or south" {
   expect locate([[0], [2]], [square(0, 0), square(1, 0), square(2, 0)]) == ["west", "east"]
 }
+
+test "only a map in degrees is taken to cross the 180th meridian" {
+  expect locate([[0]], [square(170, 0), square(-170, 0)]) == ["west"]
+  expect locate([[0]], [square(170, 100), square(-170, 100)]) == ["east"]
+  expect locate([[0]], [square(190, 0), square(-170, 0)]) == ["east"]
+  expect locate([[0]], [square(170, 0), square(0, 0), square(-170, 0)]) == ["east"]
+}

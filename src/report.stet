@@ -74,7 +74,10 @@ fn verdict(study: Study) -> Text {
 fn area_table(named: [NamedArea], study: Study, plan: Plan) -> Text {
   if named.is_empty() { return "" }
 
-  places = compass.locate(named.map(each => each.area.tracts), study.boundaries)
+  places = compass.locate(
+    named.map(each => each.area.tracts),
+    study.boundaries + study.suppressed_boundaries,
+  )
   var rows: List<List<Text>> = [
     ["Area", "Centered", "Tracts", "Population", "Rate", "Steadied", "Survives"],
   ]

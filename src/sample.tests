@@ -51,6 +51,7 @@ pub fn sample_study() -> Study {
   Study {
     members: all.map(tract => Member { id: tract.name, estimate: tract.estimate() }),
     boundaries: List.filled_by(all.size, at => rectangle(F64(at), 0.0, F64(at + 1), 1.0)),
+    suppressed_boundaries: [],
     neighbors: Neighbors.of(all.size, [(0, 1), (1, 2), (2, 3), (3, 4), (4, 5)]),
     rates: steadying.rates_of(all.map(tract => tract.estimate())),
     steadied: Steadied {

@@ -18,6 +18,7 @@ pub data Member { id: Text, estimate: Estimate }
 pub data Study {
   members: List<Member>,
   boundaries: List<Boundary>,
+  suppressed_boundaries: List<Boundary>,  // These only show how far the map reaches.
   neighbors: Neighbors,
   rates: List<Rate>,
   steadied: Steadied,
@@ -107,7 +108,21 @@ pub fn run(tracts: [Tract], boundaries_by_id: Map<Text, Boundary>, plan: Plan) -
   findings = moran.test_map(neighbors, rates.map(rate => rate.value), steadied.scores, plan.method)
   found = areas.find_areas(neighbors, findings.labels)
   survival = redrawing.count_survivals(found, rates, neighbors, plan.method, plan.redraws)
-  Study { members, boundaries, neighbors, rates, steadied, findings, areas: found, survival }
+  suppressed_boundaries = tracts.filter_map(tract => {
+    if tract.values == :suppressed { boundaries_by_id.get(tract.id) } else { none }
+  })
+
+  Study {
+    members,
+    boundaries,
+    suppressed_boundaries,
+    neighbors,
+    rates,
+    steadied,
+    findings,
+    areas: found,
+    survival,
+  }
 }
 
 fn members_of(tracts: [Tract]) -> List<Member> {

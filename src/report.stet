@@ -171,3 +171,7 @@ test "a rate has at least two digits" {
   expect [0.0, 0.1234, 0.01, 0.0012, 0.0000034, 1.0].map(share => percent(share))
     == ["0.0%", "12.3%", "1.0%", "0.12%", "0.00034%", "100.0%"]
 }
+
+test "a rate that's nearly 100% doesn't look like everybody" {
+  expect [0.9996, 0.99988, 0.985].map(share => percent(share)) == ["99.960%", "99.988%", "98.5%"]
+}

@@ -29,3 +29,13 @@ test "each area is printed with its own place, figures and survivals" {
 test "an id can't send commands to the terminal" {
   expect not id_list("hot 1", ["a\u{1b}[2J"]).contains("\u{1b}")
 }
+
+test "a printed rate tells how many are counted, and how many aren't, to a twentieth" (
+  few: u16,
+  many: u32,
+) {
+  rarer = F64(few) / (F64(few) + F64(many) + 1.0)
+  share = each(rarer, 1.0 - rarer)
+  printed = percent(share).trim_suffix("%").to_float() else panic("it's a number")
+  expect (printed / 100.0).is_near(share, min(share, 1.0 - share) / 20.0 + 1e-15)
+}

@@ -139,10 +139,11 @@ pub fn warning(study: Study, plan: Plan) -> Text? {
   "with {study.tested().with_commas()} tracts to test, a small area could be missed for lack of shuffles. Use --shuffles {enough} or more"
 }
 
-// A rare thing gets more places, so that its rate doesn't look like zero.
+// A rare thing gets more places, so that its rate doesn't look like zero. So does one near 100%.
 fn percent(share: F64) -> Text {
+  rarer = min(share, 1.0 - share)
   var places = 1
-  while share > 0.0 and share * 10.0.powi(places) < 0.1 { places += 1 }
+  while rarer > 0.0 and rarer * 10.0.powi(places) < 0.1 { places += 1 }
   "{(share * 100.0).to_fixed(places)}%"
 }
 

@@ -14,7 +14,8 @@ pub spec fn is_justified(p: Int, outcomes: Int, level: Int, found: Int, tested: 
 // Returns the largest p-value that passes, or none if none does.
 pub fn cutoff(p_values: [Chances], outcomes: Chances, level: Level) -> Chances? {
   claim if result is some(limit) {
-    is_justified(limit, outcomes, level, p_values.count(p => p <= limit), p_values.size)
+    p_values.has(limit)
+      and is_justified(limit, outcomes, level, p_values.count(p => p <= limit), p_values.size)
   }
 
   // Nothing that could pass is turned away.

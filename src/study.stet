@@ -66,6 +66,18 @@ pub fn run(tracts: [Tract], boundaries_by_id: Map<Text, Boundary>, plan: Plan) -
     }
   }
 
+  // The findings are those of testing these very rates by the plan's method, so all that's claimed
+  // of `test_map` holds of them.
+  claim if succeeds {
+    identical(result.steadied, steadying.steady(result.rates, result.neighbors))
+      and result.findings == moran.test_map(
+        result.neighbors,
+        result.rates.map(rate => rate.value),
+        result.steadied.scores,
+        plan.method,
+      )
+  }
+
   // Every tract of a reported area has a neighbor, and has passed the correction.
   claim if succeeds {
     every area in result.areas {

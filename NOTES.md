@@ -1,11 +1,21 @@
 # Notes
 
 ## Open questions
-- **Is 5% the limit on false alarms for every map?** The spec gives no figure for rule 5. If a third
-  of the tracts expect a count of only 3 to 5, up to 9% of made-up maps with no pattern show an
-  area. It's nearly always a cold one among the *other* tracts, since the noisy ones can't score as
-  low. Shuffling only among tracts of like precision should cure that, but would hide a real
-  difference between a district of small tracts and the rest, so it isn't done.
+- **Is 5% the limit on false alarms for every map?** The spec gives no figure for rule 5. Where many
+  tracts expect a count of only 3 to 5, up to 13% of made-up maps with no pattern show an area,
+  mostly a cold one among the *other* tracts. Where one district's margins are five times the rest's,
+  7% do, mostly a cold one inside it. There are two known remedies, and neither is used:
+  - Shuffling only among tracts of like precision would hide a real difference between a district of
+    small tracts and the rest.
+  - Making every tract's surroundings beat their own margins, as well as the shuffles, cured only
+    some of those cities. And a real cold block among small tracts, at a fifth of the usual rate, was
+    then found in 0-5% of maps instead of 70-75%.
+- **Should GeoJSON features with the same id be refused?** They're taken as pieces of one tract. But
+  `TRACTCE` repeats from county to county, so with a state's file it joins unrelated tracts, and the
+  areas are wrong with no warning. Refusing would also turn away files that have a feature per piece.
+- **Should margins that cancel be trusted?** By the Bureau's formula, 700 ± 105 of 1,000 ± 150 is an
+  exact rate, though with ± 104 it's 70% ± 15 points. The program follows the formula. Ignoring the
+  population's margin would be steadier, and would widen most margins.
 - **Which correction is meant?** The spec names none. The program holds the false discovery rate to
   5% (Benjamini–Hochberg), on two-sided tests. Bonferroni's would report fewer tracts.
 - **May a count exceed its population?** A census rate is taken to be a share, so that's refused. It

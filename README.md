@@ -37,7 +37,8 @@ output couldn't be written. A map of 85,000 tracts takes under 10 seconds on fou
   suppressed value blank, or keep the Bureau's mark or code. Its tract is listed as not tested.
 - **Boundaries:** GeoJSON, with each tract's id in `GEOID` (or see `--id-property`). Or CSV with the
   columns `tract`, `x` and `y`, and a row for each corner, in order around the tract. If a tract has
-  several pieces or a hole, tell them apart in a `ring` column.
+  several pieces or a hole, tell them apart in a `ring` column. Shapes with the same id are taken as
+  one tract, so don't use `TRACTCE` with a file of several counties, where it repeats.
 
 ## The method
 1. Tracts are neighbors if a corner of one is on the boundary of the other, to within `--snap`.
@@ -46,6 +47,7 @@ output couldn't be written. A map of 85,000 tracts takes under 10 seconds on fou
    deviations (Assunção and Reis). Margins grow with the count, so each is first moved to what it
    would have been at the overall rate. Otherwise a count that's low by luck would look precise.
 3. Each tract's local Moran statistic is compared, in both directions, with 99,999 shuffled maps.
+   Equal rates count as a tie, so a district of zeros isn't cold if most of the map is zero too.
 4. The p-values are corrected to a false discovery rate of 5% (Benjamini and Hochberg). So on average,
    up to about 1 in 20 of the tracts that pass may still be chance.
 5. Hot tracts that touch form an area, as do cold ones. Steps 2 to 4 are repeated on 200 redraws.
@@ -64,21 +66,21 @@ Proved for every input, of any run that gives an answer:
 - Every tract in an area has passed the correction, for the number of tracts that have neighbors. The
   correction's cutoff is the most generous that the method allows, and a tract that passes and is on
   its surroundings' side gets its label. A p-value is twice the rarer tail of the shuffles. Counting
-  those tails is only tested.
+  those tails, and their ties, is only tested.
 - Each area is connected, and is all hot or all cold, and every hot or cold tract is in one. That two
   areas never overlap, or touch with the same label, is only tested.
 
 These proofs reach as far as the findings that are handed to the report and to `--csv`. Turning those
 into text is only tested, figure by figure.
 
-Also only tested: reading boundaries and options, the steadying, the redraws, and that the same seed
-gives the same answer whatever the order of the tracts. The geometry, the shuffles and the redraws are
-each compared with a plain version. Indexes and sums that aren't proved safe are checked as the program
-runs, and so is that a score is finite. It stops if such a check fails.
+Also only tested: reading boundaries and options, the steadying, the redraws, that a plain enclave is
+found, and that the same seed gives the same answer whatever the order of the tracts. The geometry, the
+shuffles and the redraws are each compared with a plain version. Indexes and sums that aren't proved
+safe are checked as the program runs, and so is that a score is finite. It stops if such a check fails.
 
 That noise doesn't make a spot is tested on made-up maps of 900 tracts with no pattern, whose west side
-has small populations or wide margins (test/cities.stet). In seven kinds of city, at most 3% of 2,000
-maps show an area. In three others, where a western tract expects a count of 3 to 5, 6% to 9% do,
-nearly always a cold one outside the west. So **doubt a small cold area when the thing counted is rare
-and the tracts differ greatly in size**. The ordinary tests try five of the cities, and
-slow/false_alarms.stet tries them all.
+has small populations or wide margins (test/cities.stet). In eight kinds of city, at most 3% of 2,000
+maps show an area. In five others, 6% to 13% do, and it's mostly a cold one. In four of those a western
+tract expects a count of 3 to 5, and in the fifth the west's margins are five times the rest's. So
+**doubt a small cold area when the thing counted is rare and the tracts differ greatly in size or in
+their margins**. The ordinary tests try six of the cities, and slow/false_alarms.stet tries them all.

@@ -35,6 +35,8 @@ pub table City | people: Int | rate: F64 | survey: Survey | west_error: F64 | er
   tiny_west     | 100  | 0.02  | :growing | 6.0  | 6.0  | 10
   least_margins | 300  | 0.01  | :growing | 2.0  | 2.0  | 10
   mostly_least  | 300  | 0.01  | :growing | 2.0  | 2.0  | 27
+  half_least    | 300  | 0.01  | :growing | 2.0  | 2.0  | 20
+  widest_west   | 3700 | 0.02  | :growing | 15.0 | 3.0  | 10
 }
 
 fn City.standard_error(self, is_west: Bool, count: F64, population: F64) -> F64 {

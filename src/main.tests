@@ -143,6 +143,85 @@ test "boundaries may be GeoJSON" with scenarios {
   )
 }
 
+// Returns GeoJSON with a unit square for each feature, given its properties and its left edge.
+fn squares_in_a_row(features: [(Text, Int?)]) -> Text {
+  written = features.map(((properties, left)) => {
+    geometry = left.map(x => {
+      `{"type":"Polygon","coordinates":` + "[[[{x},0],[{x + 1},0],[{x + 1},1],[{x},1],[{x},0]]]}"
+    })
+
+    `{"properties":{` + properties + `},"geometry":` + (geometry else "null") + "}"
+  })
+
+  `{"type":"FeatureCollection","features":[` + written.join(",") + "]}"
+}
+
+const by_tract_code = "tracts corners --id-property TRACTCE"
+const two_even_tracts = "{header}000100,480,4000,200\n000200,480,4000,200\n"
+
+fn refusal_of(id: Str) -> CommandResult {
+  CommandResult {
+    exit_code: 1,
+    stderr: "hotspots: corners: features with the id {id} aren't pieces of one tract. Use full GEOIDs, or one county's file\n",
+  }
+}
+
+test "an id that two counties use is refused" with scenarios {
+  state = squares_in_a_row([
+    (`"COUNTYFP":"001","TRACTCE":"000100","GEOID":"17001000100"`, 0),
+    (`"COUNTYFP":"001","TRACTCE":"000200","GEOID":"17001000200"`, 1),
+    (`"COUNTYFP":"001","TRACTCE":"000300","GEOID":"17001000300"`, 5),
+    (`"COUNTYFP":"003","TRACTCE":"000100","GEOID":"17003000100"`, 20),
+    (`"COUNTYFP":"003","TRACTCE":"000900","GEOID":"17003000900"`, 21),
+  ])
+  with_files("{two_even_tracts}000300,480,4000,200\n", state, () => {
+    expect run_command(by_tract_code) == refusal_of("000100")
+  })
+}
+
+test "it's refused with no GEOID too, and even if its tract is suppressed" with scenarios {
+  state = squares_in_a_row([
+    (`"COUNTYFP":"003","TRACTCE":"000300"`, 20),
+    (`"COUNTYFP":"001","TRACTCE":"000100"`, 0),
+    (`"COUNTYFP":"001","TRACTCE":"000200"`, 1),
+    (`"COUNTYFP":"001","TRACTCE":"000300"`, 2),
+  ])
+  with_files("{two_even_tracts}000300,,4000,\n", state, () => {
+    expect run_command(by_tract_code) == refusal_of("000300")
+  })
+}
+
+test "pieces of one tract are joined, and an id that isn't listed may repeat" with scenarios {
+  same_geoid = squares_in_a_row([
+    (`"COUNTYFP":"001","TRACTCE":"000100","GEOID":"17001000100","piece":1`, 0),
+    (`"COUNTYFP":"001","TRACTCE":"000200","GEOID":"17001000200","piece":1`, 1),
+    (`"COUNTYFP":"001","TRACTCE":"000300","GEOID":"17001000300","piece":1`, 5),
+    (`"COUNTYFP":"001","TRACTCE":"000300","GEOID":"17001000300","piece":2`, 2),
+    (`"COUNTYFP":"003","TRACTCE":"000900","GEOID":"17003000900","piece":1`, 20),
+    (`"COUNTYFP":"005","TRACTCE":"000900","GEOID":"17005000900","piece":1`, 30),
+  ])
+  same_properties = squares_in_a_row([
+    (`"COUNTYFP":"001","TRACTCE":"000300"`, 2),
+    (`"COUNTYFP":"001","TRACTCE":"000100"`, 0),
+    (`"COUNTYFP":"001","TRACTCE":"000200"`, 1),
+    (`"TRACTCE":"000300","COUNTYFP":"001"`, 5),
+  ])
+  with_files("{two_even_tracts}000300,480,4000,200\n", each(same_geoid, same_properties), () => {
+    expect run_command(by_tract_code) == CommandResult {
+      stdout: """
+        No hot or cold areas: the rates differ no more, on the whole, than small
+        populations and margins of error would explain.
+        Tested 3 tracts. The overall rate is 12.0%.
+
+        Method: local Moran tests of steadied rates against 99,999 shuffled maps (seed
+        1), corrected for 3 tests at a false discovery rate of 5%. The table has no
+        population_moe column, so populations were taken as exact.
+
+        """,
+    }
+  })
+}
+
 test "too few shuffles get a warning" with scenarios {
   with_files("{header}a,10,100,2\nb,30,100,2\n", three_triangles, () => {
     expect run_command("tracts corners --shuffles 78").stderr.ends_with("--shuffles 79 or more\n")

@@ -222,6 +222,63 @@ test "pieces of one tract are joined, and an id that isn't listed may repeat" wi
   })
 }
 
+// The ways that a feature may give its GEOID, and the GEOID that each one means.
+table Geoid | written: Str      | meant: Int? {
+  missing   | ""                | none
+  null      | `"GEOID":null,`   | none
+  blank     | `"GEOID":" ",`    | none
+  first     | `"GEOID":"1701",` | 1701
+  as_number | `"GEOID":1701,`   | 1701
+  second    | `"GEOID":"1703",` | 1703
+}
+
+// The ways that it may give its other properties. Those with the same number agree.
+table Others | written: Str                   | meant: Int {
+  plain      | `"COUNTY":1,"NAME":"A"`        | 1
+  respelled  | `"NAME":"\u0041","COUNTY":1.0` | 1
+  elsewhere  | `"COUNTY":3,"NAME":"A"`        | 2
+  fewer      | `"COUNTY":1`                   | 3
+}
+
+data Piece { geoid: Geoid, others: Others, has_shape: Bool }
+type MorePieces = List<Piece> where it.size <= 3
+
+test "features are studied as one tract just when they're its pieces, in any order" (
+  geoid: Geoid,
+  others: Others,
+  more: MorePieces,
+  seed: u8,
+) with scenarios {
+  set_time_limit(120s)
+  pieces = [Piece { geoid, others, has_shape: true }] + more
+  is_one_tract = pieces.all(piece => geoid.meant is not none and piece.geoid.meant == geoid.meant)
+    or pieces.all(piece => piece.geoid == geoid and piece.others.meant == others.meant)
+
+  // Only the second piece touches 000200, and only the first touches 000100.
+  var features: List<(Text, Int?)> = [(`"TRACTCE":"000100"`, -1), (`"TRACTCE":"000200"`, 11)]
+  for at, piece in pieces {
+    properties = `"TRACTCE":"000300",` + piece.geoid.written + piece.others.written
+    features.push((properties, if piece.has_shape { 10 * at } else { none }))
+  }
+
+  var rng = random.new(seed)
+  rng.shuffle(edit features)
+  row = each("", "000300,480,4000,200", "000300,,4000,", "000300,0,0,0")
+  with_files("{two_even_tracts}{row}", squares_in_a_row(features), () => {
+    result = run_command("{by_tract_code} --csv")
+    if row != "" and not is_one_tract {
+      expect result == refusal_of("000300")
+      return
+    }
+
+    expect result.exit_code == 0
+    is_studied = row.contains("480")
+    has_second = pieces.size > 1 and pieces[1].has_shape
+    expect csv.rows(result.stdout, ',')[1..3].map(cells => cells[5] == "1")
+      == [is_studied, is_studied and has_second]
+  })
+}
+
 test "too few shuffles get a warning" with scenarios {
   with_files("{header}a,10,100,2\nb,30,100,2\n", three_triangles, () => {
     expect run_command("tracts corners --shuffles 78").stderr.ends_with("--shuffles 79 or more\n")

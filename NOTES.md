@@ -10,9 +10,6 @@
   - Making every tract's surroundings beat their own margins, as well as the shuffles, cured only
     some of those cities. And a real cold block among small tracts, at a fifth of the usual rate, was
     then found in 0-5% of maps instead of 70-75%.
-- **Should GeoJSON features with the same id be refused?** They're taken as pieces of one tract. But
-  `TRACTCE` repeats from county to county, so with a state's file it joins unrelated tracts, and the
-  areas are wrong with no warning. Refusing would also turn away files that have a feature per piece.
 - **Should margins that cancel be trusted?** By the Bureau's formula, 700 ± 105 of 1,000 ± 150 is an
   exact rate, though with ± 104 it's 70% ± 15 points. The program follows the formula. Ignoring the
   population's margin would be steadier, and would widen most margins.
@@ -32,6 +29,8 @@
 5. Small populations and wide margins don't make a hot spot out of noise.
 6. An area is connected, and all of its tracts are hot or all are cold.
 7. The same data and seed give the same answer, whatever the order of the rows.
+8. GeoJSON features are never studied as one tract, whatever their order in the file, unless they all
+   have the same `GEOID` or agree in every property.
 
 ## Other rules
 - A tract that's suppressed or has no people takes no part. It isn't in the overall rate or the
@@ -45,6 +44,10 @@
 - Counts and populations are whole numbers, though `12.0` will do. No number may be over 10 billion.
 - A tract with an estimate and no boundary is refused, since its id is probably misspelled. A boundary
   with no tract is ignored, so a state's file can serve one county.
+- An id on features of different tracts is refused even if the table has it as suppressed or empty, and
+  even if one of the features has no geometry. Of several such ids, the first in order of id is named.
+- A `GEOID` that's null or blank counts as none. Properties agree if they have the same names and
+  values, in any order, so `1` agrees with `1.0`, but a null doesn't agree with a missing property.
 - A margin is moved to the overall rate only as far as the table's margins are seen to grow with
   their counts, so fixed margins stay about as they are. A count within 3 of nobody or of everybody
   gets at least a third of the usual variance for its population, even if its margin is 0.

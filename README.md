@@ -37,8 +37,12 @@ output couldn't be written. A map of 85,000 tracts takes under 10 seconds on fou
   suppressed value blank, or keep the Bureau's mark or code. Its tract is listed as not tested.
 - **Boundaries:** GeoJSON, with each tract's id in `GEOID` (or see `--id-property`). Or CSV with the
   columns `tract`, `x` and `y`, and a row for each corner, in order around the tract. If a tract has
-  several pieces or a hole, tell them apart in a `ring` column. Shapes with the same id are taken as
-  one tract, so don't use `TRACTCE` with a file of several counties, where it repeats.
+  several pieces or a hole, tell them apart in a `ring` column.
+
+GeoJSON features that share an id are pieces of one tract if they all have the same `GEOID`, or agree
+in every property. Otherwise, if your table lists that id, the file is refused. That happens with
+`TRACTCE` in a file of several counties, so use full GEOIDs or one county's file. **A file with nothing
+to tell two tracts apart still joins them,** as do CSV corners with the same id.
 
 ## The method
 1. Tracts are neighbors if a corner of one is on the boundary of the other, to within `--snap`.
@@ -69,9 +73,12 @@ Proved for every input, of any run that gives an answer:
   those tails, and their ties, is only tested.
 - Each area is connected, and is all hot or all cold, and every hot or cold tract is in one. That two
   areas never overlap, or touch with the same label, is only tested.
+- GeoJSON is refused for mixing tracts just when two features with a listed id are of different tracts,
+  whatever their order. That's proved of the check alone. Handing it the features and the ids, and
+  telling a feature's tract from its properties, are only tested.
 
-These proofs reach as far as the findings that are handed to the report and to `--csv`. Turning those
-into text is only tested, figure by figure.
+The other proofs reach as far as the findings that are handed to the report and to `--csv`. Turning
+those into text is only tested, figure by figure.
 
 Also only tested: reading boundaries and options, the steadying, the redraws, that a plain enclave is
 found, and that the same seed gives the same answer whatever the order of the tracts. The geometry, the

@@ -15,7 +15,7 @@ fn collection(features: [Text]) -> Text {
 }
 
 fn mistake_in(text: Str, id_property: Str = "GEOID") -> Text {
-  _ = read_features(text, id_property) catch e { return e.message }
+  _ = read_features(text, id_property, []) catch e { return e.message }
   "none"
 }
 
@@ -26,7 +26,7 @@ test "every piece and hole is a ring, and a feature with no geometry has no boun
     feature(`"water"`, "null"),
   ])
   expect is_geojson(text) and not is_geojson("tract,x,y")
-  found = read_features(text, "GEOID")
+  found = read_features(text, "GEOID", ["01", "2", "water"])
   expect found.keys() == ["01", "2"]
   expect found["01"].rings == [ring([(0.0, 0.0), (1.0, 0.0), (0.0, 1.5)])]
   expect found["2"].rings.size == 3

@@ -11,7 +11,7 @@ import ./report
 import ./shuffling { Shuffles }
 import ./study { Plan }
 import ./tract_rows
-import ./tracts
+import ./tracts { Table }
 
 type Share = Decimal(4)
 type FalseDiscoveryRate = Share where 0 < it < 1, "must be between 0 and 1, as in 0.05"
@@ -44,9 +44,9 @@ fn load<T: Owned>(file: cli.File, parse: fn(Str) -> T fails BadInput) -> T {
   parse(text) catch e { fail BadInput { message: "{file.text()}: {e.message}" } }
 }
 
-fn read_boundaries(text: Str, id_property: Str) -> Map<Text, Boundary> {
-  if geojson.is_geojson(text) { return geojson.read_features(text, id_property) }
-  boundaries.read_corners(text)
+fn read_boundaries(text: Str, id_property: Str, table: Table) -> Map<Text, Boundary> {
+  if not geojson.is_geojson(text) { return boundaries.read_corners(text) }
+  geojson.read_features(text, id_property, table.tracts.map(tract => tract.id))
 }
 
 fn check(options: Options) -> Text {
@@ -68,7 +68,7 @@ fn check(options: Options) -> Text {
   }
 
   table = load(options.tracts, text => tracts.read_table(text))
-  outlines = load(options.boundaries, text => read_boundaries(text, options.id_property))
+  outlines = load(options.boundaries, text => read_boundaries(text, options.id_property, table))
   plan = options.plan()
   results = study.run(table.tracts, outlines, plan)
   if report.warning(results, plan) is some(warning) {

@@ -366,3 +366,111 @@ test "an area's place doesn't depend on what's suppressed, or on where the city 
     x => (longitude + x + 180) % 360 - 180,
   )
 }
+
+// Runs `scene` on a city of squares. A tract's id is its column and its row, as in 0405.
+fn with_city(columns: Str, width: Int, height: Int, cells_at: fn(Int, Int) -> Text, scene: fn()) {
+  var table: Text = columns, corners = "tract,x,y\n"
+  for x in 0..width {
+    for y in 0..height {
+      id = "{x.zero_pad(2)}{y.zero_pad(2)}"
+      table += "{id},{cells_at(x, y)}\n"
+      for (right, up) in [(0, 0), (1, 0), (1, 1), (0, 1)] {
+        corners += "{id},{x + right},{y + up}\n"
+      }
+    }
+  }
+
+  with_files(table, corners, scene)
+}
+
+test "a hot area on an even map is given with its margin" with scenarios {
+  set_time_limit(120s)
+  with_city(
+    header,
+    12,
+    12,
+    (x, y) => if 4 <= x < 7 and 4 <= y < 7 { "1000,4000,250" } else { "480,4000,200" },
+    () => {
+      expect run_command("tracts corners") == CommandResult {
+        stdout: """
+          Found 1 hot area and 0 cold areas.
+          Tested 144 tracts. The overall rate is 12.8%.
+
+          Area   Centered  Tracts  Population   Rate  Margin    Survives
+          hot 1  middle         5      20,000  25.0%   ±2.8%  200 of 200
+
+          hot 1: 0405, 0504, 0505, 0506, 0605
+
+          Method: local Moran tests of steadied rates against 99,999 shuffled maps (seed
+          1), corrected for 144 tests at a false discovery rate of 5%. An area survives a
+          redraw of the estimates if more than half of its tracts keep their label. The
+          table has no population_moe column, so populations were taken as exact.
+
+          """,
+      }
+    },
+  )
+}
+
+test "each area's margin comes from the Bureau's formula that suits it" with scenarios {
+  set_time_limit(120s)
+  with_city(
+    "tract,count,population,count_moe,population_moe\n",
+    9,
+    7,
+    (x, y) => match (x, y) {
+      (0..=2, 2..=4) => "40,4000,30,400"
+      (6..=8, 2..=4) => "2400,4000,150,400"
+      else => "1200,4000,200,400"
+    },
+    () => {
+      expect run_command("tracts corners") == CommandResult {
+        stdout: """
+          Found 1 hot area and 1 cold area.
+          Tested 63 tracts. The overall rate is 30.1%.
+
+          Area    Centered  Tracts  Population   Rate  Margin    Survives
+          hot 1   east           5      20,000  60.0%   ±3.2%  200 of 200
+          cold 1  west           5      20,000   1.0%  ±0.33%  200 of 200
+
+          hot 1: 0603, 0702, 0703, 0704, 0803
+          cold 1: 0003, 0102, 0103, 0104, 0203
+
+          Method: local Moran tests of steadied rates against 99,999 shuffled maps (seed
+          1), corrected for 63 tests at a false discovery rate of 5%. An area survives a
+          redraw of the estimates if more than half of its tracts keep their label.
+
+          """,
+      }
+    },
+  )
+}
+
+test "an area of exact counts has a margin of zero" with scenarios {
+  set_time_limit(120s)
+  with_city(
+    header,
+    9,
+    7,
+    (x, y) => if x >= 6 and 2 <= y < 5 { "30,4000,0" } else { "2,4000,0" },
+    () => {
+      expect run_command("tracts corners") == CommandResult {
+        stdout: """
+          Found 1 hot area and 0 cold areas.
+          Tested 63 tracts. The overall rate is 0.15%.
+
+          Area   Centered  Tracts  Population   Rate  Margin    Survives
+          hot 1  east           5      20,000  0.75%   ±0.0%  200 of 200
+
+          hot 1: 0603, 0702, 0703, 0704, 0803
+
+          Method: local Moran tests of steadied rates against 99,999 shuffled maps (seed
+          1), corrected for 63 tests at a false discovery rate of 5%. An area survives a
+          redraw of the estimates if more than half of its tracts keep their label. The
+          table has no population_moe column, so populations were taken as exact.
+
+          """,
+      }
+    },
+  )
+}

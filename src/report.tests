@@ -1,4 +1,6 @@
+import big { Integer }
 import ./sample { sample_plan, sample_study, sample_table }
+import ./tracts { Estimate, People }
 
 test "each area is printed with its own place, figures and survivals" {
   // Hot 1's rate is 2,300 / 4,000, and its steadied rate is (450 + 1,650) / 4,000.
@@ -38,4 +40,76 @@ test "a printed rate tells how many are counted, and how many aren't, to a twent
   share = each(rarer, 1.0 - rarer)
   printed = percent(share).trim_suffix("%").to_float() else panic("it's a number")
   expect (printed / 100.0).is_near(share, min(share, 1.0 - share) / 20.0 + 1e-15)
+}
+
+// Returns the margin that the report prints for an area of up to six tracts.
+fn printed_margin(estimates: [Estimate]) -> Text {
+  var study = sample_study()
+  for at, estimate in estimates { study.members[at].estimate = estimate }
+  study.areas = [Area { label: :hot, tracts: List.filled_by(estimates.size, at => at) }]
+  report = write(sample_table(), study, sample_plan)
+  row = report.lines().first_where(line => line.starts_with("hot 1 ")) else panic("{report}")
+  row.words().list()[6]
+}
+
+// A row of the table. Its margins are in tenths, so that they can be worked with exactly.
+data Published { count: People, population: People, count_tenths: u32, population_tenths: u32 }
+  where population >= 1, count <= population
+
+fn sum_of_squares(numbers: [u32]) -> Integer {
+  Integer.from_i128(numbers.sum(number => i128(number) * i128(number)))
+}
+
+// This is the ticket's rule, with nothing rounded until the last root.
+fn exact_margin(rows: [Published]) -> F64 {
+  count = Integer.from_int(rows.sum(row => row.count))
+  population = Integer.from_int(rows.sum(row => row.population))
+  own = sum_of_squares(rows.map(row => row.count_tenths)).mul(population.pow(2))
+  share = sum_of_squares(rows.map(row => row.population_tenths)).mul(count.pow(2))
+  under_root = if own.compare(share) >= 0 { own.sub(share) } else { own.add(share) }
+  (under_root.divide_to_float(population.pow(4)) else panic("it has people")).sqrt() / 10.0
+}
+
+fn check_margin(rows: [Published]) {
+  printed = printed_margin(rows.map(row => Estimate {
+    count: row.count,
+    population: row.population,
+    count_margin: F64(row.count_tenths) / 10.0,
+    population_margin: F64(row.population_tenths) / 10.0,
+  }))
+
+  expect printed.starts_with("±")
+  digits = printed.trim_prefix("±").trim_suffix("%")
+  shown = digits.to_float() else panic("{printed}")
+  exact = 100.0 * exact_margin(rows)
+  last_place = 0.1.powi((digits.cut('.').1 else panic("{printed}")).size)
+  expect shown.is_near(exact, min(last_place / 2.0, exact / 20.0) + exact * 1e-9)
+}
+
+type FewRows = List<Published> where 1 <= it.size <= 6
+
+test "an area's margin is that of its own tracts, by the Bureau's formulas" (rows: FewRows) {
+  check_margin(rows)
+}
+
+type FewMargins = List<u8> where 1 <= it.size <= 6
+
+test "rounding doesn't choose an area's formula, at the line between them or beside it" (
+  part: u8,
+  rest: u8,
+  size: u16,
+  widths: FewMargins,
+) {
+  whole = Int(part) + Int(rest) + 1
+  (times, nudge) = ((Int(size) + 1) * each(1, 293), each(-1, 0, 1))
+  check_margin(widths.map(width => Published {
+    count: Int(part) * times,
+    population: whole * times,
+    count_tenths: u32(max(Int(part) * Int(width) + nudge, 0)),
+    population_tenths: u32(whole * Int(width)),
+  }))
+}
+
+test "any estimates that the table allows get a margin" (a: Estimate, b: Estimate) {
+  expect printed_margin([a, b]).starts_with("±")
 }

@@ -54,8 +54,10 @@
 - If the rates differ no more than noise would explain, by the published margins or by the moved
   ones, every steadied rate is the overall rate, and nothing is hot or cold. That has to be so of the
   map as a whole, and also of each tract taken with its neighbors, so an enclave among zeros is found.
-- The pull toward the overall rate is set for the whole map. So if the rest of it is very even, an
-  area's steadied rate may be close to the overall rate, or equal to it.
+- The pull toward the overall rate is set for the whole map. So if the rest of it is very even, a hot
+  or cold tract's steadied rate in `--csv` may be close to the overall rate, or equal to it.
+- A rate or an area's margin has one decimal place, or as many as it takes to show two digits of its
+  distance from 0% or 100%, up to 100 places. A margin may be over 100%.
 - A shuffle that ties with the real map counts against the cluster. Equal rates tie even if their
   scores differ, so where most counts are zero, a district of zeros isn't cold.
 - A redrawn rate is normal, with its published margin, and is held between 0 and 1. Every redraw

@@ -11,9 +11,9 @@ Its report ([in full](example/report.txt)) begins:
     Found 1 hot area and 1 cold area.
     Tested 117 tracts. The overall rate is 16.0%.
 
-    Area    Centered   Tracts  Population   Rate  Steadied    Survives
-    hot 1   east           16      55,009  28.5%     26.9%  200 of 200
-    cold 1  northwest      16      60,358   5.3%      6.3%  200 of 200
+    Area    Centered   Tracts  Population   Rate  Margin    Survives
+    hot 1   east           16      55,009  28.5%   ±1.3%  200 of 200
+    cold 1  northwest      16      60,358   5.3%  ±0.72%  200 of 200
 
     hot 1: 0311, 0410, 0411, 0412, 0509, 0510, 0511, 0512, 0609, 0610, 0611, 0612,
       0710, 0711, 0712, 0811
@@ -22,6 +22,11 @@ Each tract of an area is high (or low) among surroundings that are too high (or 
 an area may be a single tract. *Survives* counts the redraws, within the margins of error, in which
 more than half of its tracts kept their label. Don't build a story on an area that seldom survives.
 And finding no area doesn't show that there's none.
+
+*Margin* is the 90% margin of error of the area's rate, in percentage points. The area's counts are
+added up, and so are its populations. Each sum's margin is the root of the sum of the squares of its
+tracts' published margins. The two are combined by the Census Bureau's formula for a proportion, or by
+its formula for a ratio where that would take the root of a negative number.
 
 For a row on each tract, with its label, steadied rate, Moran's I, uncorrected p-value and survival:
 
@@ -82,8 +87,9 @@ those into text is only tested, figure by figure.
 
 Also only tested: reading boundaries and options, the steadying, the redraws, that a plain enclave is
 found, and that the same seed gives the same answer whatever the order of the tracts. The geometry, the
-shuffles and the redraws are each compared with a plain version. Indexes and sums that aren't proved
-safe are checked as the program runs, and so is that a score is finite. It stops if such a check fails.
+shuffles, the redraws and the areas' margins are each compared with a plain version. Indexes and sums
+that aren't proved safe are checked as the program runs, and so is that a score is finite. It stops if
+such a check fails.
 
 That noise doesn't make a spot is tested on made-up maps of 900 tracts with no pattern, whose west side
 has small populations or wide margins (test/cities.stet). In eight kinds of city, at most 3% of 2,000

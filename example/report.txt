@@ -1,9 +1,9 @@
 Found 1 hot area and 1 cold area.
 Tested 117 tracts. The overall rate is 16.0%.
 
-Area    Centered   Tracts  Population   Rate  Steadied    Survives
-hot 1   east           16      55,009  28.5%     26.9%  200 of 200
-cold 1  northwest      16      60,358   5.3%      6.3%  200 of 200
+Area    Centered   Tracts  Population   Rate  Margin    Survives
+hot 1   east           16      55,009  28.5%   ±1.3%  200 of 200
+cold 1  northwest      16      60,358   5.3%  ±0.72%  200 of 200
 
 hot 1: 0311, 0410, 0411, 0412, 0509, 0510, 0511, 0512, 0609, 0610, 0611, 0612,
   0710, 0711, 0712, 0811

@@ -1,6 +1,7 @@
-// Turns margins of error into variances of rates.
+// Turns the margins of error of counts into the variances and margins of rates.
+import big { Integer }
 import math
-import ./tracts { Estimate }
+import ./tracts { Estimate, Margin }
 
 // A margin of error at 90% confidence is this many standard errors.
 const errors_per_margin = 1.645
@@ -29,6 +30,51 @@ pub fn published_variance(estimate: Estimate) -> F64 {
 
   variance / (errors_per_margin * population.powi(2)).powi(2)
 }
+
+// Returns the 90% margin of the rate of these tracts together, by the same two formulas. The square
+// of a sum's margin is the sum of the squares of its parts'. It works in whole numbers of any size,
+// since sums of floats are rounded, and that could choose the formula.
+pub fn area_margin(estimates: [Estimate]) -> F64 {
+  require not estimates.is_empty()
+
+  count = estimates.sum(estimate => estimate.count)
+  population = estimates.sum(estimate => estimate.population)
+  count_margins = estimates.map(estimate => as_written(estimate.count_margin))
+  population_margins = estimates.map(estimate => as_written(estimate.population_margin))
+  var places = 0
+  for margin in count_margins + population_margins { places = max(places, margin.places) }
+
+  from_count = sum_of_squares(count_margins, places).mul(square(population))
+  from_population = sum_of_squares(population_margins, places).mul(square(count))
+  combined = if from_count.compare(from_population) >= 0 {
+    from_count.sub(from_population)
+  } else {
+    from_count.add(from_population)
+  }
+
+  scale = square(population).mul(Integer.from_int(100).pow(places))
+  (combined.divide_to_float(scale) else panic("an area has people")).sqrt() / F64(population)
+}
+
+// This stands for digits / 10^places.
+data Written { digits: Int, places: Int }
+
+fn as_written(margin: Margin) -> Written {
+  (digits, exponent) = margin.decimal_digits() else panic("a margin is finite")
+  Written { digits, places: -exponent }
+}
+
+// Each margin is first multiplied by 10^places, which has to make it whole.
+fn sum_of_squares(margins: [Written], places: Int) -> Integer {
+  var sum = Integer.from_int(0)
+  for margin in margins {
+    sum = sum.add(square(margin.digits).mul(Integer.from_int(100).pow(places - margin.places)))
+  }
+
+  sum
+}
+
+fn square(number: Int) -> Integer { Integer.from_int(number).pow(2) }
 
 // Returns the variance that each estimate would have had, if it had come out at the overall rate.
 //

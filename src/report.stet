@@ -1,13 +1,14 @@
 // The findings in words, for the reporter.
-import math
 import printf
 import unicode
 import ./areas { Area }
 import ./compass
+import ./margins
 import ./study { Plan, Study }
 import ./tracts { Table }
 
 const line_width = 80
+const max_places = 100  // This is all that `to_fixed` can write. Only a margin could need more.
 
 // An area, with its name and the number of redraws that it survived.
 pub data NamedArea { name: Text, area: Area, survivals: Int }
@@ -79,21 +80,19 @@ fn area_table(named: [NamedArea], study: Study, plan: Plan) -> Text {
     study.boundaries + study.suppressed_boundaries,
   )
   var rows: List<List<Text>> = [
-    ["Area", "Centered", "Tracts", "Population", "Rate", "Steadied", "Survives"],
+    ["Area", "Centered", "Tracts", "Population", "Rate", "Margin", "Survives"],
   ]
   for row, each in named {
-    tracts = each.area.tracts
-    count = tracts.sum(at => study.members[at].estimate.count)
-    population = tracts.sum(at => study.members[at].estimate.population)
-    steadied_count =
-      math.sum_of(tracts, at => study.steadied.rates[at] * study.rates[at].population)
+    estimates = each.area.tracts.map(at => study.members[at].estimate)
+    count = estimates.sum(estimate => estimate.count)
+    population = estimates.sum(estimate => estimate.population)
     rows.push([
       each.name,
       places[row],
-      tracts.size.with_commas(),
+      estimates.size.with_commas(),
       population.with_commas(),
       percent(F64(count) / F64(population)),
-      percent(steadied_count / F64(population)),
+      "±{percent(margins.area_margin(estimates))}",
       "{each.survivals} of {plan.redraws}",
     ])
   }
@@ -143,7 +142,7 @@ pub fn warning(study: Study, plan: Plan) -> Text? {
 fn percent(share: F64) -> Text {
   rarer = min(share, 1.0 - share)
   var places = 1
-  while rarer > 0.0 and rarer * 10.0.powi(places) < 0.1 { places += 1 }
+  while rarer > 0.0 and rarer * 10.0.powi(places) < 0.1 and places < max_places { places += 1 }
   "{(share * 100.0).to_fixed(places)}%"
 }
 

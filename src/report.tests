@@ -3,15 +3,15 @@ import ./sample { sample_plan, sample_study, sample_table }
 import ./tracts { Estimate, People }
 
 test "each area is printed with its own place, figures and survivals" {
-  // Hot 1's rate is 2,300 / 4,000, and its steadied rate is (450 + 1,650) / 4,000.
+  // Hot 1's rate is 2,300 / 4,000, and its margin is sqrt(60² + 80²) / 4,000.
   expect write(sample_table(), sample_study(), sample_plan) == """
     Found 2 hot areas and 1 cold area.
     Tested 6 tracts. The overall rate is 25.0%.
 
-    Area    Centered  Tracts  Population   Rate  Steadied  Survives
-    hot 1   east           2       4,000  57.5%     52.5%  29 of 40
-    hot 2   middle         1       3,000  30.0%     28.0%  20 of 40
-    cold 1  west           1       1,000   1.0%      2.0%  10 of 40
+    Area    Centered  Tracts  Population   Rate  Margin  Survives
+    hot 1   east           2       4,000  57.5%   ±2.5%  29 of 40
+    hot 2   middle         1       3,000  30.0%   ±3.0%  20 of 40
+    cold 1  west           1       1,000   1.0%  ±0.60%  10 of 40
 
     hot 1: e, f
     hot 2: c
@@ -112,4 +112,29 @@ test "rounding doesn't choose an area's formula, at the line between them or bes
 
 test "any estimates that the table allows get a margin" (a: Estimate, b: Estimate) {
   expect printed_margin([a, b]).starts_with("±")
+}
+
+test "margins that only just fail to cancel get the formula for a ratio" {
+  check_margin([
+    Published { count: 1, population: 1, count_tenths: 27074116, population_tenths: 27074116 },
+    Published { count: 1, population: 1, count_tenths: 0, population_tenths: 1 },
+  ])
+}
+
+// Returns the margin that's printed for an area of five tracts with these numbers.
+fn margin_of_five(count: People, population: People, of_count: F64, of_population: F64) -> Text {
+  printed_margin(List.filled(5, Estimate {
+    count,
+    population,
+    count_margin: of_count,
+    population_margin: of_population,
+  }))
+}
+
+test "an area's margin may be nothing, tiny or over 100%, and its sums over 10 billion" {
+  expect margin_of_five(700, 1000, 105, 150) == "±0.0%"
+  expect margin_of_five(700, 1000, 104, 150) == "±6.6%"
+  expect margin_of_five(700, 1000, 1e-120, 0) == "±0.{"0".repeat(100)}%"
+  expect margin_of_five(0, 2, 12, 12) == "±268.3%"
+  expect margin_of_five(9_000_000_000, 10_000_000_000, 1e10, 0) == "±44.7%"
 }

@@ -18,18 +18,23 @@ pub const sample_plan = Plan {
 
 // These tracts lie in a row from west to east, and g is an island.
 table Sample | count: Int | population: Int | steadied: F64 | score: Int | label: Label
-    | chances: Int | survivals: Int {
-  a | 10   | 1000 | 0.02 | -4 | :cold         | 2  | 10
-  b | 800  | 2000 | 0.35 | 2  | :outlier      | 4  | 0
-  c | 900  | 3000 | 0.28 | 1  | :hot          | 6  | 20
-  d | 600  | 4000 | 0.16 | -1 | :outlier      | 8  | 0
-  e | 500  | 1000 | 0.45 | 3  | :hot          | 10 | 40
-  f | 1800 | 3000 | 0.55 | 5  | :hot          | 12 | 29
-  g | 100  | 500  | 0.21 | 0  | :no_neighbors | 1  | 0
+    | chances: Int | survivals: Int | count_margin: F64 {
+  a | 10   | 1000 | 0.02 | -4 | :cold         | 2  | 10 | 6.0
+  b | 800  | 2000 | 0.35 | 2  | :outlier      | 4  | 0  | 70.0
+  c | 900  | 3000 | 0.28 | 1  | :hot          | 6  | 20 | 90.0
+  d | 600  | 4000 | 0.16 | -1 | :outlier      | 8  | 0  | 50.0
+  e | 500  | 1000 | 0.45 | 3  | :hot          | 10 | 40 | 60.0
+  f | 1800 | 3000 | 0.55 | 5  | :hot          | 12 | 29 | 80.0
+  g | 100  | 500  | 0.21 | 0  | :no_neighbors | 1  | 0  | 20.0
 }
 
 fn Sample.estimate(self) -> Estimate {
-  Estimate { count: @count, population: @population, count_margin: 0.0, population_margin: 0.0 }
+  Estimate {
+    count: @count,
+    population: @population,
+    count_margin: @count_margin,
+    population_margin: 0.0,
+  }
 }
 
 pub fn sample_table() -> Table {

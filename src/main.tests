@@ -474,3 +474,56 @@ test "an area of exact counts has a margin of zero" with scenarios {
     },
   )
 }
+
+// The counts, populations and margins of a city of 8 by 8 tracts, in the order of their ids.
+const noisy_city: List<Text> = [
+  "445,4655,198", "634,4817,232", "292,5404,164", "640,2644,217",
+  "707,3552,235", "243,2703,147", "383,4204,184", "547,3175,210",
+  "982,5994,283", "184,1509,125", "508,4229,209", "541,2667,205",
+  "431,2159,183", "289,2522,158", "824,5926,263", "496,2250,194",
+  "478,6215,207", "548,2566,205", "473,2157,190", "334,5797,175",
+  "515,3262,206", "224,4427,144", "359,5484,181", "229,3720,145",
+  "131,2896,110", "410,3292,187", "429,5876,197", "470,6218,206",
+  "187,2450,130", "211,2000,136", "395,3629,185", "240,2000,143",
+  "177,2326,126", "602,5352,228", "401,2887,183", "395,2796,182",
+  "794,3553,245", "1229,4857,299", "428,4051,193", "128,1601,107",
+  "636,1874,202", "1949,6498,365", "778,2584,230", "393,1512,168",
+  "932,2811,246", "3759,6154,378", "761,1883,210", "2456,5491,364",
+  "627,1500,189", "1086,4900,287", "495,2183,193", "1322,4920,307",
+  "905,1519,189", "2158,6483,374", "1170,3793,281", "338,2166,167",
+  "944,2448,238", "1038,4343,277", "619,1652,194", "2044,4505,330",
+  "1078,1844,209", "923,5257,272", "2181,5906,366", "1624,3723,299",
+]
+
+test "areas that half of the redraws lose are named as doubtful" with scenarios {
+  with_city(
+    header,
+    8,
+    8,
+    (x, y) => noisy_city[8 * x + y],
+    () => {
+      expect run_command("tracts corners --redraws 10") == CommandResult {
+        stdout: """
+          Found 1 hot area and 2 cold areas.
+          Tested 64 tracts. The overall rate is 20.6%.
+          Doubtful, lost in half or more of the redraws: cold 1, cold 2
+
+          Area    Centered   Tracts  Population   Rate  Margin  Survives
+          hot 1   east            5      21,220  35.8%   ±3.2%  10 of 10
+          cold 1  north           2       5,629  11.3%   ±4.2%   2 of 10
+          cold 2  northwest       1       5,926  13.9%   ±4.4%   5 of 10
+
+          hot 1: 0603, 0604, 0605, 0606, 0703
+          cold 1: 0306, 0307
+          cold 2: 0106
+
+          Method: local Moran tests of steadied rates against 99,999 shuffled maps (seed
+          1), corrected for 64 tests at a false discovery rate of 5%. An area survives a
+          redraw of the estimates if more than half of its tracts keep their label. The
+          table has no population_moe column, so populations were taken as exact.
+
+          """,
+      }
+    },
+  )
+}

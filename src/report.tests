@@ -138,3 +138,49 @@ test "an area's margin may be nothing, tiny or over 100%, and its sums over 10 b
   expect margin_of_five(0, 2, 12, 12) == "±268.3%"
   expect margin_of_five(9_000_000_000, 10_000_000_000, 1e10, 0) == "±44.7%"
 }
+
+type FewRedraws = Int where 1 <= it <= 9
+data DrawnArea { is_hot: Bool, is_large: Bool, luck: u8 }
+
+fn report_of(drawn: [DrawnArea], redraws: FewRedraws) -> Text {
+  var study = sample_study()
+  study.areas = drawn.map(area => Area {
+    label: if area.is_hot { :hot } else { :cold },
+    tracts: if area.is_large { [4, 5] } else { [2] },
+  })
+
+  study.survival.by_area = drawn.map(area => Int(area.luck) % (redraws + 1))
+  write(sample_table(), study, Plan { ..sample_plan, redraws })
+}
+
+test "the doubtful areas are just those that the table shows were lost as often as kept" (
+  drawn: List<DrawnArea>,
+  redraws: FewRedraws,
+) {
+  lines = report_of(drawn, redraws).lines()
+  rows = lines.filter(line => line.ends_with(" of {redraws}")).map(line => line.words().list())
+  expect rows.size == drawn.size
+
+  fragile = rows.filter_map(row => {
+    kept = row[7].to_int() else panic("it's a number")
+    if redraws - kept >= kept { "{row[0]} {row[1]}" } else { none }
+  })
+
+  expect lines[1].starts_with("Tested")
+  below = lines[2..lines.find("") else panic("the first section ends")]
+  expect below.map(line => line.trim()).join(" ")
+    == if fragile.is_empty() {
+      ""
+    } else {
+      "Doubtful, lost in half or more of the redraws: {fragile.join(", ")}"
+    }
+}
+
+test "a long list of doubtful areas is wrapped, and stays in the table's order" {
+  drawn = List.filled_by(13, at => DrawnArea { is_hot: at > 0, is_large: false, luck: 1 })
+  expect report_of(drawn, 2).lines()[2..5] == [
+    "Doubtful, lost in half or more of the redraws: hot 1, hot 2, hot 3, hot 4, hot",
+    "  5, hot 6, hot 7, hot 8, hot 9, hot 10, hot 11, hot 12, cold 1",
+    "",
+  ]
+}

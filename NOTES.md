@@ -31,6 +31,7 @@
 7. The same data and seed give the same answer, whatever the order of the rows.
 8. GeoJSON features are never studied as one tract, whatever their order in the file, unless they all
    have the same `GEOID` or agree in every property.
+9. An area is called doubtful exactly when it survives no more than half of the redraws.
 
 ## Other rules
 - A tract that's suppressed or has no people takes no part. It isn't in the overall rate or the

@@ -20,8 +20,13 @@ Its report ([in full](example/report.txt)) begins:
 
 Each tract of an area is high (or low) among surroundings that are too high (or low) to be chance, so
 an area may be a single tract. *Survives* counts the redraws, within the margins of error, in which
-more than half of its tracts kept their label. Don't build a story on an area that seldom survives.
-And finding no area doesn't show that there's none.
+more than half of its tracts kept their label. An area that survives no more than half of the redraws
+is still counted and listed, but it's also named under "Tested":
+
+    Doubtful, lost in half or more of the redraws: hot 2, cold 1
+
+Don't build a story on such an area. The line is only a guide: **some false areas escape it, and some
+real ones are on it.** And finding no area doesn't show that there's none.
 
 *Margin* is the 90% margin of error of the area's rate, in percentage points. The area's counts are
 added up, and so are its populations. Each sum's margin is the root of the sum of the squares of its
@@ -85,11 +90,11 @@ Proved for every input, of any run that gives an answer:
 The other proofs reach as far as the findings that are handed to the report and to `--csv`. Turning
 those into text is only tested, figure by figure.
 
-Also only tested: reading boundaries and options, the steadying, the redraws, that a plain enclave is
-found, and that the same seed gives the same answer whatever the order of the tracts. The geometry, the
-shuffles, the redraws and the areas' margins are each compared with a plain version. Indexes and sums
-that aren't proved safe are checked as the program runs, and so is that a score is finite. It stops if
-such a check fails.
+Also only tested: reading boundaries and options, the steadying, the redraws, which areas are doubtful,
+that a plain enclave is found, and that the same seed gives the same answer whatever the order of the
+tracts. The geometry, the shuffles, the redraws and the areas' margins are each compared with a plain
+version. Indexes and sums that aren't proved safe are checked as the program runs, and so is that a
+score is finite. It stops if such a check fails.
 
 That noise doesn't make a spot is tested on made-up maps of 900 tracts with no pattern, whose west side
 has small populations or wide margins (test/cities.stet). In eight kinds of city, at most 3% of 2,000

@@ -39,7 +39,7 @@ pub fn name_areas(study: Study) -> List<NamedArea> {
 pub fn write(table: Table, study: Study, plan: Plan) -> Text {
   named = name_areas(study)
   sections: List<Text> = [
-    verdict(study),
+    verdict(study) + doubtful_list(named, plan),
     area_table(named, study, plan),
     named
       .map(each => id_list(each.name, each.area.tracts.map(at => study.members[at].id)))
@@ -70,6 +70,11 @@ fn verdict(study: Study) -> Text {
   wrap(finding) + wrap(
     "Tested {study.tested().with_commas()} tracts. The overall rate is {percent(study.steadied.overall)}."
   )
+}
+
+fn doubtful_list(named: [NamedArea], plan: Plan) -> Text {
+  names = named.filter(each => 2 * each.survivals <= plan.redraws).map(each => each.name)
+  titled_list("Doubtful, lost in half or more of the redraws", names)
 }
 
 fn area_table(named: [NamedArea], study: Study, plan: Plan) -> Text {
@@ -146,9 +151,11 @@ fn percent(share: F64) -> Text {
   "{(share * 100.0).to_fixed(places)}%"
 }
 
-fn id_list(title: Str, ids: [Text]) -> Text {
-  if ids.is_empty() { return "" }
-  wrap("{title}: {printf.replace_control_chars(ids.sorted().join(", "))}", indent: "  ")
+fn id_list(title: Str, ids: [Text]) -> Text { titled_list(title, ids.sorted()) }
+
+fn titled_list(title: Str, items: [Text]) -> Text {
+  if items.is_empty() { return "" }
+  wrap("{title}: {printf.replace_control_chars(items.join(", "))}", indent: "  ")
 }
 
 fn wrap(paragraph: Str, indent: Str = "") -> Text {

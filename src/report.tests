@@ -7,6 +7,7 @@ test "each area is printed with its own place, figures and survivals" {
   expect write(sample_table(), sample_study(), sample_plan) == """
     Found 2 hot areas and 1 cold area.
     Tested 6 tracts. The overall rate is 25.0%.
+    Doubtful, lost in half or more of the redraws: hot 2, cold 1
 
     Area    Centered  Tracts  Population   Rate  Margin  Survives
     hot 1   east           2       4,000  57.5%   ±2.5%  29 of 40

@@ -1,32 +1,16 @@
 # Notes
 
 ## Open questions
-- **Is 5% the limit on false alarms for every map?** The spec gives no figure for rule 5. Where many
-  tracts expect a count of only 3 to 5, up to 13% of made-up maps with no pattern show an area,
-  mostly a cold one among the *other* tracts. Where one district's margins are five times the rest's,
-  7% do, mostly a cold one inside it. There are two known remedies, and neither is used:
-  - Shuffling only among tracts of like precision would hide a real difference between a district of
-    small tracts and the rest.
-  - Making every tract's surroundings beat their own margins, as well as the shuffles, cured only
-    some of those cities. And a real cold block among small tracts, at a fifth of the usual rate, was
-    then found in 0-5% of maps instead of 70-75%.
-- **Should margins that cancel be trusted?** By the Bureau's formula, 700 ± 105 of 1,000 ± 150 is an
-  exact rate, though with ± 104 it's 70% ± 15 points. The program follows the formula. Ignoring the
-  population's margin would be steadier, and would widen most margins.
-- **Which correction is meant?** The spec names none. The program holds the false discovery rate to
-  5% (Benjamini–Hochberg), on two-sided tests. Bonferroni's would report fewer tracts.
-- **May a count exceed its population?** A census rate is taken to be a share, so that's refused. It
-  usually means that two columns were swapped.
-- **Is `*****` (or -555555555) a suppressed margin?** The Census Bureau uses it for an estimate with
-  no sampling error, which is rare for a tract. To be safe it's never read as zero, and its tract is
-  left out. Write 0 to keep the tract.
+None.
 
 ## Rules that must always hold
 1. If one tract is another's neighbor, the other is its neighbor too.
 2. A tract with no neighbors is never called hot or cold.
 3. A suppressed value is never read as zero.
 4. Nothing is called hot or cold until it has passed the correction for the number of tracts tested.
-5. Small populations and wide margins don't make a hot spot out of noise.
+5. Small populations and wide margins don't make a hot spot out of noise. The aim is that at most 5% of
+   maps with no pattern show an area. README.md gives the cities that miss it, and their tests mustn't
+   be loosened.
 6. An area is connected, and all of its tracts are hot or all are cold.
 7. The same data and seed give the same answer, whatever the order of the rows.
 8. GeoJSON features are never studied as one tract, whatever their order in the file, unless they all
@@ -34,6 +18,10 @@
 9. An area is called doubtful exactly when it survives no more than half of the redraws.
 
 ## Other rules
+- Tracts are shuffled over the whole map, and not only among those of like precision, and surroundings
+  needn't beat their own margins. Either change would cut false alarms, but would hide real areas.
+- The Bureau's formulas are followed even where the margins cancel, so that a reporter can cite them.
+- A count above its population is refused, since a rate is taken to be a share.
 - A tract that's suppressed or has no people takes no part. It isn't in the overall rate or the
   shuffles, and isn't anyone's neighbor, so a tract that touches only such tracts has no neighbors.
 - A tract with no neighbors still counts in the overall rate and the shuffles, but not in the number
@@ -42,6 +30,8 @@
   `S`, `(S)`, `D`, `(D)`, `NA`, `N/A`, `#N/A`, `NaN`, `null`, `none`, `suppressed`, anything that
   starts with `<`, and the codes -222222222, -333333333, -555555555, -666666666, -888888888 and
   -999999999. Any other text or negative number is refused, and so is `1,234`.
+- `*****` and -555555555 are suppressed though the Bureau uses them for an estimate with no sampling
+  error. Write 0 to keep such a tract.
 - Counts and populations are whole numbers, though `12.0` will do. No number may be over 10 billion.
 - A tract with an estimate and no boundary is refused, since its id is probably misspelled. A boundary
   with no tract is ignored, so a state's file can serve one county.

@@ -33,6 +33,11 @@ added up, and so are its populations. Each sum's margin is the root of the sum o
 tracts' published margins. The two are combined by the Census Bureau's formula for a proportion, or by
 its formula for a ratio where that would take the root of a negative number.
 
+The formula for a proportion takes a share of the population's margin away from the count's, so
+**margins that nearly cancel make a rate look more exact than it is.** By it, 700 ± 105 of 1,000 ± 150
+is exactly 70%, though with ± 104 it's 70% ± 15 points. That goes for a tract in the tests and the
+redraws, as well as for an area's margin.
+
 For a row on each tract, with its label, steadied rate, Moran's I, uncorrected p-value and survival:
 
     out/hotspots example/tracts.csv example/corners.csv --csv
@@ -97,8 +102,9 @@ version. Indexes and sums that aren't proved safe are checked as the program run
 score is finite. It stops if such a check fails.
 
 That noise doesn't make a spot is tested on made-up maps of 900 tracts with no pattern, whose west side
-has small populations or wide margins (test/cities.stet). In eight kinds of city, at most 3% of 2,000
-maps show an area. In five others, 6% to 13% do, and it's mostly a cold one. In four of those a western
-tract expects a count of 3 to 5, and in the fifth the west's margins are five times the rest's. So
-**doubt a small cold area when the thing counted is rare and the tracts differ greatly in size or in
-their margins**. The ordinary tests try six of the cities, and slow/false_alarms.stet tries them all.
+has small populations or wide margins (test/cities.stet). The aim is that at most 5% show an area. In
+eight kinds of city, at most 3% of 2,000 maps do. In five others, 6% to 13% do, and it's mostly a cold
+one. In four of those a western tract expects a count of 3 to 5, and in the fifth the west's margins
+are five times the rest's. So **doubt a small cold area when the thing counted is rare and the tracts
+differ greatly in size or in their margins**. The ordinary tests try six of the cities, and
+slow/false_alarms.stet tries them all.

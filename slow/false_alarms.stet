@@ -8,7 +8,7 @@ fn main() -> u8 {
   failures = City.all.count(city => {
     found = city.false_alarms(maps)
 
-    // The cities that are named here miss the 5%. See the first open question in NOTES.md.
+    // The cities that are named here miss the 5%, as README.md says. Don't loosen their limits.
     (percent, percent_in_west) = match city {
       :rare | :tiny_west | :least_margins => (10, 5)
       :half_least => (15, 5)

@@ -16,6 +16,10 @@ None.
 8. GeoJSON features are never studied as one tract, whatever their order in the file, unless they all
    have the same `GEOID` or agree in every property.
 9. An area is called doubtful exactly when it survives no more than half of the redraws.
+10. A district is higher (or lower) only if its rate is above (or below) the rest's, and its p-value
+    passed the correction for the number of districts tested.
+11. Naming districts changes no tract's label, no area and no survival.
+12. A suppressed value never counts as zero in a district or its rest.
 
 ## Other rules
 - Tracts are shuffled over the whole map, and not only among those of like precision, and surroundings
@@ -57,4 +61,13 @@ None.
   to the outermost centers, counting suppressed tracts but not those with no people, so a distant
   island stretches it. It takes x to grow eastward and y northward. A map in degrees may cross the
   180th meridian, though two tracts that meet only at 180 and -180 aren't neighbors.
-- In `--csv`, an id that a spreadsheet would run as a formula gets a `'` before it.
+- In `--csv`, an id or a district's name that a spreadsheet would run as a formula gets a `'` before it.
+- Case and spaces are Unicode's, for districts and their column. So `Évry` and `évry` are refused, as
+  are two ways of encoding the same accent, even on tracts that are suppressed or have no people.
+- A district whose tracts all have no people still has a row, with `0 of 0` tracts.
+- A shuffle ties with a district if it deals the same rates, whatever their scores. As for tracts, so
+  does one that deals nothing but the district's highest rate, or its lowest for the low tail.
+- If the rates differ no more than noise would explain, every score is zero, so every district that's
+  tested is unclear, with a p-value of 1.
+- If no two tracts touch, the report still begins "Nothing could be tested", which is about areas. Its
+  districts are tested and listed all the same.

@@ -31,29 +31,58 @@ pub fn published_variance(estimate: Estimate) -> F64 {
   variance / (errors_per_margin * population.powi(2)).powi(2)
 }
 
-// Returns the 90% margin of the rate of these tracts together, by the same two formulas. The square
-// of a sum's margin is the sum of the squares of its parts'. It works in whole numbers of any size,
-// since sums of floats are rounded, and that could choose the formula.
-pub fn area_margin(estimates: [Estimate]) -> F64 {
-  require not estimates.is_empty()
+// Some tracts added together. The square of a sum's margin is the sum of the squares of its parts'.
+// Those are whole numbers of any size, since sums of floats are rounded, and that could choose the
+// formula.
+pub type Sums {
+  pub readonly count: Int,
+  pub readonly population: Int,
+  count_squares: Integer,
+  population_squares: Integer,
+  places: Int,  // Each margin was multiplied by 10^places before it was squared.
+}
 
-  count = estimates.sum(estimate => estimate.count)
-  population = estimates.sum(estimate => estimate.population)
+pub fn Sums.of(estimates: [Estimate]) -> Sums {
   count_margins = estimates.map(estimate => as_written(estimate.count_margin))
   population_margins = estimates.map(estimate => as_written(estimate.population_margin))
   var places = 0
   for margin in count_margins + population_margins { places = max(places, margin.places) }
 
-  from_count = sum_of_squares(count_margins, places).mul(square(population))
-  from_population = sum_of_squares(population_margins, places).mul(square(count))
+  Sums {
+    count: estimates.sum(estimate => estimate.count),
+    population: estimates.sum(estimate => estimate.population),
+    count_squares: sum_of_squares(count_margins, places),
+    population_squares: sum_of_squares(population_margins, places),
+    places,
+  }
+}
+
+// Returns the sums of the tracts that are left once some of them are taken away.
+pub fn Sums.without(self, removed: Sums) -> Sums {
+  scale = Integer.from_int(100).pow(@places - removed.places)
+  Sums {
+    count: @count - removed.count,
+    population: @population - removed.population,
+    count_squares: @count_squares.sub(removed.count_squares.mul(scale)),
+    population_squares: @population_squares.sub(removed.population_squares.mul(scale)),
+    places: @places,
+  }
+}
+
+// Returns the 90% margin of the tracts' rate, by the same two formulas as `published_variance`.
+pub fn Sums.margin(self) -> F64 {
+  require @population > 0
+
+  from_count = @count_squares.mul(square(@population))
+  from_population = @population_squares.mul(square(@count))
   combined = if from_count.compare(from_population) >= 0 {
     from_count.sub(from_population)
   } else {
     from_count.add(from_population)
   }
 
-  scale = square(population).mul(Integer.from_int(100).pow(places))
-  (combined.divide_to_float(scale) else panic("an area has people")).sqrt() / F64(population)
+  scale = square(@population).mul(Integer.from_int(100).pow(@places))
+  (combined.divide_to_float(scale) else panic("there are people")).sqrt() / F64(@population)
 }
 
 // This stands for digits / 10^places.

@@ -108,3 +108,19 @@ test "a moved variance is finite, and an exact count that isn't extreme stays ex
     expect published_variance(estimates[at]) > 0.0 or is_extreme(estimates[at]) or variance == 0.0
   }
 }
+
+test "taking tracts away leaves just the figures of the others" (
+  removed: List<Estimate>,
+  first: Estimate,
+  others: List<Estimate>,
+) {
+  kept = Sums.of([first] + others)
+  left = Sums.of(removed + [first] + others).without(Sums.of(removed))
+  expect (left.count, left.population, left.margin())
+    == (kept.count, kept.population, kept.margin())
+}
+
+test "a huge margin that's taken away doesn't swallow a small one" {
+  (huge, small) = (estimate(5, 10, 1e10, 1e10), estimate(5, 10, each(0.0, 0.1, 1e-120, 5e-324)))
+  expect Sums.of([huge, small]).without(Sums.of([huge])).margin() == Sums.of([small]).margin()
+}

@@ -3,7 +3,7 @@ import printf
 import unicode
 import ./areas { Area }
 import ./compass
-import ./margins
+import ./margins { Sums }
 import ./study { Plan, Study }
 import ./tracts { Table }
 
@@ -89,15 +89,14 @@ fn area_table(named: [NamedArea], study: Study, plan: Plan) -> Text {
   ]
   for row, each in named {
     estimates = each.area.tracts.map(at => study.members[at].estimate)
-    count = estimates.sum(estimate => estimate.count)
-    population = estimates.sum(estimate => estimate.population)
+    sums = Sums.of(estimates)
     rows.push([
       each.name,
       places[row],
       estimates.size.with_commas(),
-      population.with_commas(),
-      percent(F64(count) / F64(population)),
-      "±{percent(margins.area_margin(estimates))}",
+      sums.population.with_commas(),
+      percent(F64(sums.count) / F64(sums.population)),
+      "±{percent(sums.margin())}",
       "{each.survivals} of {plan.redraws}",
     ])
   }

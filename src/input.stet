@@ -1,5 +1,6 @@
 // What the readers of the input files have in common.
 import csv
+import unicode
 
 // A mistake in a file, worded for the person who has to mend it.
 pub data BadInput { message: Text }
@@ -32,11 +33,9 @@ pub fn read_rows(text: Str, required: [Str], optional: [Str]) -> List<Row> {
 pub fn each_row(text: Str, columns: [Str], handle: fn(csv.Reader) fails BadInput) {
   {
     var reader = csv.named_reader(text, ',')
-    reader.rename_columns(name => name.trim().lower_ascii())
+    reader.rename_columns(name => column_key(name))
     for column in columns {
-      if not reader.names.any(name => name == column) {
-        fail BadInput { message: "the first line has to name a column \"{column}\"" }
-      }
+      if not reader.names.any(name => name == column) { fail missing_column(column) }
     }
 
     while reader.next() {
@@ -45,6 +44,22 @@ pub fn each_row(text: Str, columns: [Str], handle: fn(csv.Reader) fails BadInput
   } catch csv.ParseError(e) {
     fail BadInput { message: "{e}" }
   }
+}
+
+// Returns the name by which `each_row` knows a column that the user has typed, in any case.
+pub fn find_column(text: Str, wanted: Str) -> Text {
+  reader = csv.named_reader(text, ',') catch e { fail BadInput { message: "{e}" } }
+  match reader.names.filter(name => unicode.name_key(name) == unicode.name_key(wanted)) {
+    [] => fail missing_column(wanted)
+    [name] => column_key(name)
+    else => fail BadInput { message: "the first line names the column \"{wanted}\" twice" }
+  }
+}
+
+fn column_key(name: Str) -> Text { name.trim().lower_ascii() }
+
+fn missing_column(column: Str) -> BadInput {
+  BadInput { message: "the first line has to name a column \"{column}\"" }
 }
 
 // Returns a cell in one of the columns that `each_row` was asked for.

@@ -61,7 +61,7 @@ pub fn tally(
 }
 
 // Moves a random `count` of the deck's items to its front, in a random order.
-fn deal(edit deck: [Int], count: Int, edit rng: random.Rng) {
+pub fn deal(edit deck: [Int], count: Int, edit rng: random.Rng) {
   for at in 0..count { deck.swap(at, at + rng.below(deck.size - at)) }
 }
 

@@ -6,33 +6,43 @@
 import ./neighbors { Neighbors }
 import ./shuffling { Shuffles, Tally }
 
-data Deck { rates: [F64], sorted: List<F64> }
+pub type Deck { rates: [F64], sorted: List<F64> }
 
-// Returns, for each tract, how many shuffles are expected to deal all of its neighbors the highest
-// of their own rates, and how many the lowest. Those are as high, or as low, whatever they score.
+pub fn Deck.of(rates: [F64]) -> Deck { Deck { rates, sorted: rates.sorted_by(rate => rate) } }
+
+// Returns, for each tract, the ties with its neighbors.
 pub fn tally(neighbors: Neighbors, rates: [F64], shuffles: Shuffles) -> List<Tally> {
   require rates.size == neighbors.lists.size
 
-  deck = Deck { rates, sorted: rates.sorted_by(rate => rate) }
-  List.filled_by(rates.size, tract => {
-    around = neighbors.lists[tract].map(other => rates[other]).sorted_by(rate => rate)
-    if around.is_empty() { return Tally {} }
-
-    Tally {
-      as_high: deck.hands_of(around[around.size - 1], tract, around.size, shuffles),
-      as_low: deck.hands_of(around[0], tract, around.size, shuffles),
-    }
-  })
+  deck = Deck.of(rates)
+  List.filled_by(rates.size, tract => deck.ties_with(neighbors.lists[tract], tract, shuffles))
 }
 
-// Returns how many hands are expected to hold nothing but `rate`, if `tract` is never dealt.
-fn Deck.hands_of(self, rate: F64, tract: Size, hand_size: Size, shuffles: Shuffles) -> Int {
+// Returns how many shuffles are expected to deal all of these tracts the highest of their own
+// rates, and how many the lowest. Those are as high, or as low, whatever they score.
+pub fn Deck.ties_with(self, tracts: [Size], never_dealt: Size?, shuffles: Shuffles) -> Tally {
+  own = tracts.map(tract => @rates[tract]).sorted_by(rate => rate)
+  if own.is_empty() { return Tally {} }
+
+  Tally {
+    as_high: @hands_of(own[own.size - 1], never_dealt, own.size, shuffles),
+    as_low: @hands_of(own[0], never_dealt, own.size, shuffles),
+  }
+}
+
+// Returns how many hands are expected to hold nothing but `rate`.
+fn Deck.hands_of(self, rate: F64, never_dealt: Size?, hand_size: Size, shuffles: Shuffles) -> Int {
   var alike =
     @sorted.partition_point(each => each <= rate) - @sorted.partition_point(each => each < rate)
-  if @rates[tract] == rate { alike -= 1 }
+  var cards = @rates.size
+  if never_dealt is some(tract) {
+    cards -= 1
+    if @rates[tract] == rate { alike -= 1 }
+  }
+
   if alike < hand_size { return 0 }
 
   var hands = F64(shuffles)
-  for dealt in 0..hand_size { hands *= F64(alike - dealt) / F64(@rates.size - 1 - dealt) }
+  for dealt in 0..hand_size { hands *= F64(alike - dealt) / F64(cards - dealt) }
   hands.to_int() else panic("there are no more hands than shuffles")
 }

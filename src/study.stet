@@ -137,7 +137,7 @@ pub fn run(tracts: [Tract], boundaries_by_id: Map<Text, Boundary>, plan: Plan) -
   }
 }
 
-fn members_of(tracts: [Tract]) -> List<Member> {
+pub fn members_of(tracts: [Tract]) -> List<Member> {
   tracts.filter_map(tract => {
     :known(estimate) = tract.values else return none
     Member { id: tract.id, estimate }

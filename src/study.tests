@@ -1,5 +1,5 @@
 import random
-import ./helpers { rectangle }
+import ./helpers { known, rectangle }
 import ./tracts { Values }
 
 const side = 10
@@ -22,10 +22,6 @@ fn study_city_of(width: Size, values_at: fn(Int, Int) -> Values) -> Study {
   })
 
   run(tracts, squares(width), plan)
-}
-
-fn known(count: Int, population: Int, count_margin: F64 = 0.0) -> Values {
-  :known(Estimate { count, population, count_margin, population_margin: 0.0 })
 }
 
 // Draws each resident's luck at the given rate.

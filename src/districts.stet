@@ -1,0 +1,51 @@
+// Gathers the tracts of each named district, and adds up the district and the rest of the map.
+import ./margins { Sums }
+import ./study { Member }
+import ./tracts { Tract }
+
+pub data District {
+  name: Text,
+  members: List<Size>,  // its tracts that have estimates, by their positions in the study
+  suppressed: Size,
+  own: Sums,
+  rest: Sums,
+}
+
+// `names` has the districts by tract id. The highest rate comes first, districts with no rate come
+// last, and ties are in order of name.
+pub fn gather(names: Map<Text, Text>, tracts: [Tract], members: [Member]) -> List<District> {
+  whole = Sums.of(members.map(member => member.estimate))
+  positions: List<Size> = List.filled_by(members.size, at => at)
+  members_by_name = positions.group_by(at => district_of(members[at].id, names))
+  suppressed_by_name = tracts
+    .filter(tract => tract.values == :suppressed)
+    .group_by(tract => district_of(tract.id, names))
+  var districts = Set.of(names.values()).keys().map(name => {
+    inside: List<Size> = members_by_name.get(name) else []
+    own = Sums.of(inside.map(at => members[at].estimate))
+    suppressed = suppressed_by_name.get(name)?.size else 0
+    District { name, members: inside, suppressed, own, rest: whole.without(own) }
+  })
+
+  districts.sort_with((a, b) => a.comes_before(b))
+  districts
+}
+
+// No district has a blank name, so that stands for none.
+fn district_of(id: Str, names: Map<Text, Text>) -> Text { names.get(id) else "" }
+
+fn District.comes_before(self, other: District) -> Bool {
+  if @members.is_empty() != other.members.is_empty() { return other.members.is_empty() }
+  lead = lead_of(@own, other.own)
+  lead > 0 or (lead == 0 and @name < other.name)
+}
+
+// Returns the first rate less the second, times both populations. Unlike a difference of floats,
+// it's zero only if the rates are equal, or one is missing.
+pub fn lead_of(first: Sums, second: Sums) -> i128 {
+  i128(first.count) * second.population - i128(second.count) * first.population
+}
+
+pub fn District.can_be_tested(self) -> Bool {
+  @members.size >= 2 and @rest.population > 0 and @suppressed < @members.size
+}

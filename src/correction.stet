@@ -1,9 +1,9 @@
-// Corrects for the number of tracts tested, by the method of Benjamini and Hochberg (1995).
+// Corrects for the number of tests, by the method of Benjamini and Hochberg (1995).
 // P-values are fractions with one denominator, `outcomes`, so that every comparison is exact.
 
-pub type Chances = Int where 1 <= it <= 1_000_000_001
+pub type Chances = Int where it >= 1
 
-// The share of reported tracts that may be false alarms, in hundredths of a percent.
+// The share of reported tracts or districts that may be false alarms, in hundredths of a percent.
 pub type Level = Int where 1 <= it < 10_000
 
 // With `found` of the `tested` tracts reported, p may be at most level × found / tested.

@@ -42,9 +42,12 @@ fn District.comes_before(self, other: District) -> Bool {
 
 // Returns the first rate less the second, times both populations. Unlike a difference of floats,
 // it's zero only if the rates are equal, or one is missing.
-pub fn lead_of(first: Sums, second: Sums) -> i128 {
+fn lead_of(first: Sums, second: Sums) -> i128 {
   i128(first.count) * second.population - i128(second.count) * first.population
 }
+
+// This is above zero just when the district's rate is above the rest's.
+pub fn District.lead(self) -> i128 { lead_of(@own, @rest) }
 
 pub fn District.can_be_tested(self) -> Bool {
   @members.size >= 2 and @rest.population > 0 and @suppressed < @members.size

@@ -4,7 +4,7 @@ import math
 import ./tracts { Estimate, Margin }
 
 // A margin of error at 90% confidence is this many standard errors.
-const errors_per_margin = 1.645
+pub const errors_per_margin = 1.645
 
 // Margins stop shrinking near a count of zero, whose margin is about that of this count.
 const least_count = 4.0

@@ -1,0 +1,84 @@
+// Tests each district against the rest of the map.
+import ./correction { Chances }
+import ./district_shuffles { Group }
+import ./districts { District }
+import ./margins
+import ./moran { Method }
+
+pub type Finding = higher | lower | unclear | not_tested
+
+// A p-value is the larger of two, since shuffles alone raise false alarms on noisy maps. That of
+// the shuffles is `chances` in `outcomes`.
+pub data PValue { chances: Chances, outcomes: Chances, by_margins: F64 }
+
+pub data Comparison { district: District, p_value: PValue?, finding: Finding }
+
+pub fn PValue.value(self) -> F64 { max(F64(@chances) / F64(@outcomes), @by_margins) }
+
+// Returns the p-value as a fraction of `steps`, rounded up.
+fn PValue.in_steps(self, steps: Int) -> Chances {
+  by_margins = (@by_margins * F64(steps)).ceil().to_int() else panic("a p-value is at most 1")
+  max((@chances * steps).ceil_div(@outcomes), by_margins)
+}
+
+// The rates and scores are those of the whole map's tracts.
+pub fn compare(named: [District], rates: [F64], scores: [Int], method: Method) -> List<Comparison> {
+  p_values = p_values_of(named, rates, scores, method)
+  passed = correct(p_values, method)
+  List.filled_by(named.size, at => Comparison {
+    district: named[at],
+    p_value: p_values[at],
+    finding: finding_of(named[at], passed[at]),
+  })
+}
+
+fn p_values_of(named: [District], rates: [F64], scores: [Int], method: Method) -> List<PValue?> {
+  groups = named.filter(district => district.can_be_tested()).map(district => Group {
+    tracts: district.members,
+    tail: if district.lead() > 0 { :high } else { :low },
+  })
+
+  tallies = district_shuffles.tally(groups, rates, scores, method)
+  var p_values = List<PValue?>.filled(named.size, none), tested = 0
+  for at, district in named {
+    if not district.can_be_tested() { continue }
+    p_values[at] = PValue {
+      chances: min(2 * (tallies[tested] + 1), method.outcomes()),
+      outcomes: method.outcomes(),
+      by_margins: p_value_by_margins(district),
+    }
+
+    tested += 1
+  }
+
+  p_values
+}
+
+fn p_value_by_margins(district: District) -> F64 {
+  if district.lead() == 0 { return 1.0 }
+
+  (own, rest) = (district.own, district.rest)
+  error = (own.margin().powi(2) + rest.margin().powi(2)).sqrt() / margins.errors_per_margin
+  if error == 0.0 { return 0.0 }
+
+  gap = F64(district.lead()) / F64(own.population) / F64(rest.population)
+  (gap.abs() / error / 2.0.sqrt()).erfc()
+}
+
+// Says which p-values pass the correction. Each limit that it sets is level × found steps, so
+// rounding a p-value up to a whole step never takes it past one.
+fn correct(p_values: [PValue?], method: Method) -> List<Bool> {
+  steps = 10_000 * p_values.count(p_value => p_value is not none)
+  if steps == 0 { return List.filled(p_values.size, false) }
+
+  rounded = p_values.map(p_value => p_value?.in_steps(steps))
+  cutoff = correction.cutoff(rounded.filter_map(p => p), steps, method.level)
+  rounded.map(p_value => p_value is some(p) and cutoff is some(limit) and p <= limit)
+}
+
+fn finding_of(district: District, has_passed: Bool) -> Finding {
+  if not district.can_be_tested() { return :not_tested }
+  if has_passed and district.lead() > 0 { return :higher }
+  if has_passed and district.lead() < 0 { return :lower }
+  :unclear
+}

@@ -4,6 +4,8 @@ import ./district_shuffles { Group }
 import ./districts { District }
 import ./margins
 import ./moran { Method }
+import ./study { Study }
+import ./tracts { Tract }
 
 pub type Finding = higher | lower | unclear | not_tested
 
@@ -21,8 +23,18 @@ fn PValue.in_steps(self, steps: Int) -> Chances {
   max((@chances * steps).ceil_div(@outcomes), by_margins)
 }
 
-// The rates and scores are those of the whole map's tracts.
-pub fn compare(named: [District], rates: [F64], scores: [Int], method: Method) -> List<Comparison> {
+// `names` has the districts by tract id, and `study` is that of these tracts.
+pub fn run(
+  names: Map<Text, Text>,
+  tracts: [Tract],
+  study: Study,
+  method: Method,
+) -> List<Comparison> {
+  named = districts.gather(names, tracts, study.members)
+  compare(named, study.rates.map(rate => rate.value), study.steadied.scores, method)
+}
+
+fn compare(named: [District], rates: [F64], scores: [Int], method: Method) -> List<Comparison> {
   p_values = p_values_of(named, rates, scores, method)
   passed = correct(p_values, method)
   List.filled_by(named.size, at => Comparison {

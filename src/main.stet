@@ -3,6 +3,8 @@ import cli
 import io
 import system
 import ./boundaries { Boundary }
+import ./comparing
+import ./district_names
 import ./geojson
 import ./input { BadInput }
 import ./moran { Method }
@@ -22,6 +24,7 @@ data Options {
   tracts: cli.File,  // CSV with tract, count, population, count_moe and maybe population_moe
   boundaries: cli.File,  // GeoJSON, or CSV with tract, x, y and maybe ring for each corner
   csv: Bool,  // print a row for each tract, in place of the report
+  districts: Text?,  // a column of TRACTS that names districts, to test each against the rest
   fdr: FalseDiscoveryRate = 0.05,  // the false discovery rate to allow
   shuffles: Shuffles = 99_999,  // how many shuffled maps to compare with
   redraws: Redraws = 200,  // how many times to redraw the estimates
@@ -30,7 +33,9 @@ data Options {
   id_property: Text = "GEOID",  // the GeoJSON property that has the tract's id
 }
 
-Options is cli.Cli { tracts as "TRACTS", boundaries as "BOUNDARIES" }
+Options is cli.Cli {
+  tracts as "TRACTS", boundaries as "BOUNDARIES", districts as "--districts COLUMN"
+}
 
 fn Options.plan(self) -> Plan {
   method = Method { shuffles: @shuffles, level: @fdr.units, seed: @seed }
@@ -55,7 +60,7 @@ fn check(options: Options) -> Text {
     any tracts.read_table(_) returned table { identical(table.tracts, studied) }
   }
 
-  claim before report.write(_, written, shown_plan) {
+  claim before report.write(_, written, shown_plan, _) {
     any study.run(_, _, used_plan) returned found {
       identical(found, written) and identical(used_plan, shown_plan)
     }
@@ -67,7 +72,10 @@ fn check(options: Options) -> Text {
     }
   }
 
-  table = load(options.tracts, text => tracts.read_table(text))
+  (table, names) = load(options.tracts, text => {
+    (tracts.read_table(text), options.districts.map(column => district_names.read(text, column)))
+  })
+
   outlines = load(options.boundaries, text => read_boundaries(text, options.id_property, table))
   plan = options.plan()
   results = study.run(table.tracts, outlines, plan)
@@ -75,8 +83,9 @@ fn check(options: Options) -> Text {
     io.print_error("hotspots: warning: {warning}")
   }
 
+  compared = names.map(by_tract => comparing.run(by_tract, table.tracts, results, plan.method))
   if options.csv { return tract_rows.write(table, results, plan) }
-  report.write(table, results, plan)
+  report.write(table, results, plan, compared else [])
 }
 
 fn main() -> u8 {

@@ -2,7 +2,9 @@
 import printf
 import unicode
 import ./areas { Area }
+import ./comparing { Comparison }
 import ./compass
+import ./districts { District }
 import ./margins { Sums }
 import ./study { Plan, Study }
 import ./tracts { Table }
@@ -36,21 +38,22 @@ pub fn name_areas(study: Study) -> List<NamedArea> {
   named
 }
 
-pub fn write(table: Table, study: Study, plan: Plan) -> Text {
+pub fn write(table: Table, study: Study, plan: Plan, compared: [Comparison] = []) -> Text {
   named = name_areas(study)
   sections: List<Text> = [
-    verdict(study) + doubtful_list(named, plan),
+    verdict(study, compared) + doubtful_list(named, plan),
     area_table(named, study, plan),
     named
       .map(each => id_list(each.name, each.area.tracts.map(at => study.members[at].id)))
       .join(""),
+    district_table(compared),
     untested(table, study),
     method_note(table, study, plan),
   ]
   sections.filter(section => not section.is_empty()).join("\n")
 }
 
-fn verdict(study: Study) -> Text {
+fn verdict(study: Study, compared: [Comparison]) -> Text {
   if study.tested() == 0 {
     return wrap(
       "Nothing could be tested, because no two tracts with estimates touch. If there are gaps between the boundaries, try a larger --snap."
@@ -61,6 +64,8 @@ fn verdict(study: Study) -> Text {
   cold = study.areas.size - hot
   finding = if study.steadied.is_all_noise {
     "No hot or cold areas: the rates differ no more, on the whole, than small populations and margins of error would explain."
+  } else if study.areas.is_empty() and compared.any(each => each.finding is :higher | :lower) {
+    "No hot or cold areas, but see the districts below."
   } else if study.areas.is_empty() {
     "No hot or cold areas: no part of the map stands out from chance."
   } else {
@@ -95,13 +100,51 @@ fn area_table(named: [NamedArea], study: Study, plan: Plan) -> Text {
       places[row],
       estimates.size.with_commas(),
       sums.population.with_commas(),
-      percent(F64(sums.count) / F64(sums.population)),
-      "±{percent(sums.margin())}",
+      share_cell(sums.count, sums.population),
+      margin_cell(sums),
       "{each.survivals} of {plan.redraws}",
     ])
   }
 
   unicode.format_table(rows, [:left, :left, :right, :right, :right, :right, :right])
+}
+
+fn district_table(compared: [Comparison]) -> Text {
+  if compared.is_empty() { return "" }
+
+  var rows: List<List<Text>> = [
+    ["District", "Finding", "Tracts", "Rate", "Margin", "Rest", "Margin", "Of people", "Of count"],
+  ]
+  for each in compared { rows.push(district_row(each)) }
+
+  alignments = List.filled(2, unicode.Align.left) + List.filled(7, unicode.Align.right)
+  tested = compared.count(each => each.finding != :not_tested)
+  "Districts, each against the rest of the map ({tested.with_commas()} tested):\n"
+    + unicode.format_table(rows, alignments)
+}
+
+fn district_row(comparison: Comparison) -> List<Text> {
+  District { name, members, suppressed, own, rest } = comparison.district
+  (map_population, map_count) = (own.population + rest.population, own.count + rest.count)
+  [
+    name,
+    comparison.finding.name.replace("_", " "),
+    "{members.size.with_commas()} of {(members.size + suppressed).with_commas()}",
+    share_cell(own.count, own.population),
+    margin_cell(own),
+    share_cell(rest.count, rest.population),
+    margin_cell(rest),
+    if members.is_empty() { "-" } else { share_cell(own.population, map_population) },
+    if members.is_empty() { "-" } else { share_cell(own.count, map_count) },
+  ]
+}
+
+fn share_cell(part: Int, whole: Int) -> Text {
+  if whole == 0 { "-" } else { percent(F64(part) / F64(whole)) }
+}
+
+fn margin_cell(sums: Sums) -> Text {
+  if sums.population == 0 { "-" } else { "±{percent(sums.margin())}" }
 }
 
 fn untested(table: Table, study: Study) -> Text {

@@ -5,6 +5,7 @@ import system
 import ./boundaries { Boundary }
 import ./comparing
 import ./district_names
+import ./district_rows
 import ./geojson
 import ./input { BadInput }
 import ./moran { Method }
@@ -23,7 +24,7 @@ type Distance = F64 where 0.0 <= it <= 1e12, "must be from 0 to 1e12"
 data Options {
   tracts: cli.File,  // CSV with tract, count, population, count_moe and maybe population_moe
   boundaries: cli.File,  // GeoJSON, or CSV with tract, x, y and maybe ring for each corner
-  csv: Bool,  // print a row for each tract, in place of the report
+  csv: Bool,  // print a row for each tract, or each district, in place of the report
   districts: Text?,  // a column of TRACTS that names districts, to test each against the rest
   fdr: FalseDiscoveryRate = 0.05,  // the false discovery rate to allow
   shuffles: Shuffles = 99_999,  // how many shuffled maps to compare with
@@ -84,8 +85,9 @@ fn check(options: Options) -> Text {
   }
 
   compared = names.map(by_tract => comparing.run(by_tract, table.tracts, results, plan.method))
-  if options.csv { return tract_rows.write(table, results, plan) }
-  report.write(table, results, plan, compared else [])
+  if not options.csv { return report.write(table, results, plan, compared else []) }
+  if compared is some(districts) { return district_rows.write(districts) }
+  tract_rows.write(table, results, plan)
 }
 
 fn main() -> u8 {

@@ -791,3 +791,84 @@ test "naming districts adds their section, and changes no area or survival" (see
     },
   )
 }
+
+const side_rows = "tracts corners --csv --districts side"
+
+test "the districts' CSV leaves blank the figures that are missing" with scenarios {
+  with_city(
+    side_header,
+    4,
+    4,
+    (x, y) => patchy_city[4 * x + y],
+    () => {
+      expect run_command(side_rows) == CommandResult {
+        stdout: """
+          district,finding,tracts,suppressed,count,population,rate,margin,rest_rate,rest_margin,p_value
+          mill,unclear,2,1,248,2000,0.124,0.0494974747,0.106875,0.0247487373,1
+          harbor,not_tested,2,2,224,2000,0.112,0.0494974747,0.109875,0.0247487373,
+          park,not_tested,1,0,112,1000,0.112,0.07,0.1101111111,0.0233333333,
+          old town,unclear,5,0,519,5000,0.1038,0.0313049517,0.1168,0.0313049517,1
+          airport,not_tested,0,0,,,,,0.1103,0.0221359436,
+          quarry,not_tested,0,2,,,,,0.1103,0.0221359436,
+
+          """,
+      }
+    },
+  )
+}
+
+test "a district's p-value is the larger of the shuffles' and the margins'" with scenarios {
+  set_time_limit(120s)
+  with_city(
+    side_header,
+    8,
+    8,
+    (x, y) => match (x, y) {
+      (0..=1, _) => "{1500 + 8 * x + y},4000,2400,0,hill"
+      (2, _) => "{56 + y},4000,20,0,canal"
+      (3, 0) => "14000,40000,300,0,docks"
+      (3, _) => "{54 + y},400,10,0,docks"
+      else => "{750 + 3 * ((x + y) % 7)},4000,100,0,"
+    },
+    () => {
+      expect run_command(side_rows) == CommandResult {
+        stdout: """
+          district,finding,tracts,suppressed,count,population,rate,margin,rest_rate,rest_margin,p_value
+          hill,unclear,16,0,24120,64000,0.376875,0.15,0.1931903353,0.0031723403,0.0440139285
+          docks,unclear,8,0,14406,42800,0.336588785,0.0070365516,0.2182723214,0.0429322259,1
+          canal,lower,8,0,476,32000,0.014875,0.001767767,0.2675596252,0.0409768605,0.00002
+
+          """,
+      }
+
+      expect run_command("{side_rows} --shuffles 199").stdout.ends_with(",0.01\n")
+    },
+  )
+}
+
+test "a spreadsheet can't run a district's name" with scenarios {
+  with_files("{side_header}a,0,100,3,0,=all\nb,0,100,4,0,=all\n", three_triangles, () => {
+    expect csv.rows(run_command(side_rows).stdout, ',')[1].join(",")
+      == "'=all,not_tested,2,0,0,200,0,0.025,,,"
+  })
+}
+
+test "no figure of any district changes when the rows are shuffled" (seed: u8) with scenarios {
+  set_time_limit(120s)
+  with_city(
+    side_header,
+    8,
+    8,
+    (x, y) => "{tilted_city[8 * x + y]},0,{y / 2}",
+    () => {
+      command = "{side_rows} --shuffles 999 --redraws 1"
+      before = run_command(command)
+      expect before.stdout.lines().size == 5
+      var rng = random.new(seed)
+      table = read_file("tracts") else panic("the city has it")
+      write_file("tracts", with_tracts_shuffled(table, edit rng))
+      expect run_command(command) == before
+      expect run_command("{command} --seed 2") != before
+    },
+  )
+}

@@ -58,7 +58,7 @@ fn member_rows(study: Study, plan: Plan) -> Map<Text, List<Text>> {
 }
 
 // Ten places are enough to tell the smallest rate or p-value from zero.
-fn number(value: F64?, places: Int = 10) -> Text {
+pub fn number(value: F64?, places: Int = 10) -> Text {
   known = value else return ""
   known.to_fixed(places).without_trailing_zeros()
 }

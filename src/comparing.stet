@@ -18,9 +18,17 @@ pub data Comparison { district: District, p_value: PValue?, finding: Finding }
 pub fn PValue.value(self) -> F64 { max(F64(@chances) / F64(@outcomes), @by_margins) }
 
 // Returns the p-value as a fraction of `steps`, rounded up.
-fn PValue.in_steps(self, steps: Int) -> Chances {
-  by_margins = (@by_margins * F64(steps)).ceil().to_int() else panic("a p-value is at most 1")
-  max((@chances * steps).ceil_div(@outcomes), by_margins)
+fn in_steps(p_value: PValue?, steps: Int) -> Chances? {
+  claim match p_value {
+    some(exact) => result is some(rounded) and rounded * exact.outcomes >= exact.chances * steps
+    none => result is none
+  }
+
+  PValue { chances, outcomes, by_margins } = try p_value
+  max(
+    (chances * steps).ceil_div(outcomes),
+    (by_margins * F64(steps)).ceil().to_int() else panic("a p-value is at most 1"),
+  )
 }
 
 // `names` has the districts by tract id, and `study` is that of these tracts.
@@ -30,11 +38,67 @@ pub fn run(
   study: Study,
   method: Method,
 ) -> List<Comparison> {
+  claim every each in result {
+    districts.is_added_up_from(each.district, names, study.members)
+  }
+
+  claim every each in result { is_on_its_side(each) and is_tested_if_it_can_be(each) }
+  claim every each in result {
+    if each.finding is :higher | :lower {
+      is_corrected(each.p_value, result.map(other => other.p_value), method)
+    }
+  }
+
   named = districts.gather(names, tracts, study.members)
   compare(named, study.rates.map(rate => rate.value), study.steadied.scores, method)
 }
 
+// Says that a higher district's rate is above the rest's, and a lower one's below it.
+spec fn is_on_its_side(comparison: Comparison) -> Bool {
+  (own, rest) = (comparison.district.own, comparison.district.rest)
+  match comparison.finding {
+    :higher => own.count * rest.population > rest.count * own.population
+    :lower => own.count * rest.population < rest.count * own.population
+    :unclear | :not_tested => true
+  }
+}
+
+// Says that a district has no finding and no p-value just when it has fewer than two estimates, or
+// no rest, or half or more of its tracts are suppressed.
+spec fn is_tested_if_it_can_be(comparison: Comparison) -> Bool {
+  district = comparison.district
+  is_ruled_out = district.members.size < 2
+    or district.rest.population <= 0
+    or 2 * district.suppressed >= district.members.size + district.suppressed
+  (comparison.finding == :not_tested) == is_ruled_out
+    and (comparison.p_value is none) == is_ruled_out
+}
+
+// Says that a p-value is within a limit that those of all the tested districts justify.
+spec fn is_corrected(own: PValue?, all: [PValue?], method: Method) -> Bool {
+  steps = 10_000 * all.count(p_value => p_value is not none)
+  tested = all.map(p_value => in_steps(p_value, steps)).filter_map(p => p)
+  in_steps(own, steps) is some(rounded) and any limit in tested {
+    rounded <= limit
+      and correction.is_justified(
+        limit,
+        steps,
+        method.level,
+        tested.count(p => p <= limit),
+        tested.size,
+      )
+  }
+}
+
 fn compare(named: [District], rates: [F64], scores: [Int], method: Method) -> List<Comparison> {
+  claim every each in result {
+    if each.finding is :higher | :lower {
+      is_corrected(each.p_value, result.map(other => other.p_value), method)
+    }
+  } by {
+    prove identical(result.map(other => other.p_value), p_values_of(named, rates, scores, method))
+  }
+
   p_values = p_values_of(named, rates, scores, method)
   passed = correct(p_values, method)
   List.filled_by(named.size, at => Comparison {
@@ -80,10 +144,13 @@ fn p_value_by_margins(district: District) -> F64 {
 // Says which p-values pass the correction. Each limit that it sets is level × found steps, so
 // rounding a p-value up to a whole step never takes it past one.
 fn correct(p_values: [PValue?], method: Method) -> List<Bool> {
+  claim result.size == p_values.size
+    and every at, p_value in p_values { result[at] == is_corrected(p_value, p_values, method) }
+
   steps = 10_000 * p_values.count(p_value => p_value is not none)
   if steps == 0 { return List.filled(p_values.size, false) }
 
-  rounded = p_values.map(p_value => p_value?.in_steps(steps))
+  rounded = p_values.map(p_value => in_steps(p_value, steps))
   cutoff = correction.cutoff(rounded.filter_map(p => p), steps, method.level)
   rounded.map(p_value => p_value is some(p) and cutoff is some(limit) and p <= limit)
 }

@@ -14,21 +14,60 @@ pub data District {
 // `names` has the districts by tract id. The highest rate comes first, districts with no rate come
 // last, and ties are in order of name.
 pub fn gather(names: Map<Text, Text>, tracts: [Tract], members: [Member]) -> List<District> {
+  claim every district in result { is_added_up_from(district, names, members) }
+
   whole = Sums.of(members.map(member => member.estimate))
   positions: List<Size> = List.filled_by(members.size, at => at)
+  prove positions == range_list(0, members.size)
   members_by_name = positions.group_by(at => district_of(members[at].id, names))
   suppressed_by_name = tracts
     .filter(tract => tract.values == :suppressed)
     .group_by(tract => district_of(tract.id, names))
   var districts = Set.of(names.values()).keys().map(name => {
     inside: List<Size> = members_by_name.get(name) else []
-    own = Sums.of(inside.map(at => members[at].estimate))
+    prove inside == positions.filter(at => district_of(members[at].id, names) == name)
+    proof filter_same(
+      positions,
+      at => district_of(members[at].id, names) == name,
+      at => is_in(at, name, names, members),
+    )
+    prove inside == range_list(0, members.size).filter(at => is_in(at, name, names, members))
+    own = sums_at(inside, members)
     suppressed = suppressed_by_name.get(name)?.size else 0
     District { name, members: inside, suppressed, own, rest: whole.without(own) }
   })
 
+  prove every district in districts { is_added_up_from(district, names, members) }
   districts.sort_with((a, b) => a.comes_before(b))
   districts
+}
+
+// Says that the district's sums are those of the members that it's named for, and the rest's those
+// of all the other members. A suppressed tract isn't a member, so it adds nobody to either.
+pub spec fn is_added_up_from(
+  district: District,
+  names: Map<Text, Text>,
+  members: [Member],
+) -> Bool {
+  district.members
+      == range_list(0, members.size).filter(at => is_in(at, district.name, names, members))
+    and district.own.count == district.members.sum(at => members.get(at)?.estimate.count else 0)
+    and district.own.population
+      == district.members.sum(at => members.get(at)?.estimate.population else 0)
+    and district.own.count + district.rest.count == members.sum(member => member.estimate.count)
+    and district.own.population + district.rest.population
+      == members.sum(member => member.estimate.population)
+}
+
+spec fn is_in(at: Int, name: Str, names: Map<Text, Text>, members: [Member]) -> Bool {
+  members.get(at) is some(member) and (names.get(member.id) else "") == name
+}
+
+fn sums_at(positions: [Size], members: [Member]) -> Sums {
+  claim result.count == positions.sum(at => members.get(at)?.estimate.count else 0)
+    and result.population == positions.sum(at => members.get(at)?.estimate.population else 0)
+
+  Sums.of(positions.map(at => members[at].estimate))
 }
 
 // No district has a blank name, so that stands for none.

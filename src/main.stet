@@ -73,6 +73,26 @@ fn check(options: Options) -> Text {
     }
   }
 
+  // Naming districts doesn't change the study's plan.
+  claim before study.run(_, _, used_plan) {
+    identical(used_plan, Options { ..options, districts: none }.plan())
+  }
+
+  // Districts are compared within that same study, and what's written up is just what that found.
+  claim before comparing.run(_, listed, within, method) {
+    any study.run(studied, _, used_plan) returned found {
+      identical(studied, listed) and identical(found, within) and used_plan.method == method
+    }
+  }
+
+  claim before report.write(_, _, _, written) {
+    written.is_empty() or any comparing.run(_, _, _, _) returned found { identical(found, written) }
+  }
+
+  claim before district_rows.write(written) {
+    any comparing.run(_, _, _, _) returned found { identical(found, written) }
+  }
+
   (table, names) = load(options.tracts, text => {
     (tracts.read_table(text), options.districts.map(column => district_names.read(text, column)))
   })

@@ -43,6 +43,9 @@ pub type Sums {
 }
 
 pub fn Sums.of(estimates: [Estimate]) -> Sums {
+  claim result.count == estimates.sum(estimate => estimate.count)
+    and result.population == estimates.sum(estimate => estimate.population)
+
   count_margins = estimates.map(estimate => as_written(estimate.count_margin))
   population_margins = estimates.map(estimate => as_written(estimate.population_margin))
   var places = 0

@@ -2,8 +2,9 @@
 import parallel
 import random
 import ../src/boundaries { Boundary, Corner }
+import ../src/comparing
 import ../src/moran { Method }
-import ../src/study { Plan }
+import ../src/study { Plan, Study }
 import ../src/tracts { Estimate, Tract }
 
 const side = 30
@@ -88,11 +89,26 @@ fn square(at: Int) -> Boundary {
   Boundary { rings: [corners.map(((left, bottom)) => Corner { x: left, y: bottom })] }
 }
 
-// How many maps had an area, and how many had one with a western tract.
-pub data FalseAlarms { anywhere: Int, in_west: Int }
+// How many maps had an area, and how many had one with a western tract. Then how many had a higher
+// or lower district, when they were split into the west and the rest, and into 36 square blocks.
+pub data FalseAlarms { anywhere: Int, in_west: Int, of_sides: Int, of_blocks: Int }
 
-pub fn City.false_alarms(self, maps: Int) -> FalseAlarms {
-  squares = Map.of(List.filled_by(side * side, at => at), at => ("{at}", square(at)))
+data Reported { area_tracts: List<Size>, has_side: Bool, has_block: Bool }
+
+fn by_tract<T: Owned>(value_at: fn(Int) -> T) -> Map<Text, T> {
+  Map.of(List.filled_by(side * side, at => at), at => ("{at}", value_at(at)))
+}
+
+fn finds_district(names: Map<Text, Text>, tracts: [Tract], studied: Study, method: Method) -> Bool {
+  comparing.run(names, tracts, studied, method).any(each => each.finding is :higher | :lower)
+}
+
+// A large district's shuffles are slow, so the caller says how many to deal for districts.
+pub fn City.false_alarms(self, maps: Int, district_shuffles: Int) -> FalseAlarms {
+  method = Method { ..plan.method, shuffles: district_shuffles }
+  squares = by_tract(at => square(at))
+  sides = by_tract<Text>(at => if at % side < @west_columns { "west" } else { "east" })
+  blocks = by_tract(at => "{at % side / 5}, {at / side / 5}")
   reported = parallel.filled_by(maps, map => {
     var rng = random.stream(Int(self), map)
     tracts = List.filled_by(side * side, at => Tract {
@@ -100,16 +116,23 @@ pub fn City.false_alarms(self, maps: Int) -> FalseAlarms {
       values: :known(@draw_estimate(at % side < @west_columns, edit rng)),
     })
 
-    study.run(tracts, squares, plan).areas.flat_map(area => area.tracts)
+    studied = study.run(tracts, squares, plan)
+    Reported {
+      area_tracts: studied.areas.flat_map(area => area.tracts),
+      has_side: finds_district(sides, tracts, studied, method),
+      has_block: finds_district(blocks, tracts, studied, method),
+    }
   })
 
   found = FalseAlarms {
-    anywhere: reported.count(tracts => not tracts.is_empty()),
-    in_west: reported.count(tracts => tracts.any(at => at % side < @west_columns)),
+    anywhere: reported.count(map => not map.area_tracts.is_empty()),
+    in_west: reported.count(map => map.area_tracts.any(at => at % side < @west_columns)),
+    of_sides: reported.count(map => map.has_side),
+    of_blocks: reported.count(map => map.has_block),
   }
 
   Console.print(
-    "{@name}: of {maps} maps, {found.anywhere} have an area, {found.in_west} in the west"
+    "{@name}: of {maps} maps, {found.anywhere} have an area, {found.in_west} in the west. A side stands out in {found.of_sides}, and a block in {found.of_blocks}"
   )
   found
 }

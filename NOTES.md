@@ -1,7 +1,11 @@
 # Notes
 
 ## Open questions
-None.
+- Should a district be able to stand out on a map whose tracts differ no more than noise would explain?
+  Today it can't, since its shuffles use the tracts' scores, which are then all zero. With 900 tracts of
+  1,000 people, each ± 90, an east side of 18.0% ± 0.52 against 12.0% ± 0.37 is unclear.
+- Is it acceptable that districts raise false alarms on up to 9.7% of the noisiest made-up maps?
+  README.md has the figures. The test is as the ticket gives it, which set no limit.
 
 ## Rules that must always hold
 1. If one tract is another's neighbor, the other is its neighbor too.

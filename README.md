@@ -46,6 +46,32 @@ There, an `outlier` is a low tract among high ones, or the reverse. `--help` lis
 The exit code is 1 for a mistake in the data, 2 for a wrong option or an unreadable file, and 3 if the
 output couldn't be written. A map of 85,000 tracts takes under 10 seconds on four cores.
 
+## Asking about your own districts
+To ask whether it's concentrated on the east side, put each tract's district in a column of the tracts
+table, or a blank for none, and name that column:
+
+    out/hotspots example/tracts.csv example/corners.csv --districts side
+
+The report ([in full](example/districts.txt)) gains:
+
+    Districts, each against the rest of the map (3 tested):
+    District  Finding    Tracts   Rate  Margin   Rest  Margin  Of people  Of count
+    east      higher   39 of 40  23.2%  ±0.79%  12.5%  ±0.46%      32.5%     47.2%
+    middle    lower    38 of 39  14.4%  ±0.70%  16.8%  ±0.50%      34.3%     30.8%
+    west      lower    40 of 40  10.2%  ±0.61%  18.8%  ±0.53%      32.8%     21.0%
+
+**A district that's drawn after seeing the rates proves nothing,** since a line around the high tracts
+of any map will look higher. Choose your districts first, or use ones that someone else drew.
+
+The *rest* is every other tract with an estimate, even one in no district. So the middle is `lower`
+here because its rest includes the east. `unclear` doesn't show that there's no difference. A district
+is `not tested` if it has fewer than two estimates, or no rest, or if half or more of its tracts are
+suppressed. *Tracts* gives those with estimates, of those plus the suppressed, which are in no other
+figure. The last two columns are its shares of the map's population and count.
+
+With `--csv` too, you get a row for each district in place of the tracts, with its uncorrected p-value.
+On four cores, 3,000 tracts in 100 districts take about a second, and 85,000 in two halves about 20.
+
 ## What you supply
 - **Tracts:** CSV with the columns `tract`, `count`, `population`, `count_moe` and, if you have it,
   `population_moe`. Margins are at 90% confidence, as the Census Bureau publishes them. Leave a
@@ -70,6 +96,10 @@ to tell two tracts apart still joins them,** as do CSV corners with the same id.
 4. The p-values are corrected to a false discovery rate of 5% (Benjamini and Hochberg). So on average,
    up to about 1 in 20 of the tracts that pass may still be chance.
 5. Hot tracts that touch form an area, as do cold ones. Steps 2 to 4 are repeated on 200 redraws.
+6. A district's p-value is the larger of two. One compares the sum of its scores with as many tracts
+   dealt from the whole map, and the other compares its gap from the rest with their two margins, which
+   are worked out as an area's is. Districts are corrected apart from the tracts, and aren't redrawn.
+   If noise would explain all of the tracts' differences, every score is zero and none stands out.
 
 ## What's proved, and what's tested
 Proved for every input, of any run that gives an answer:
@@ -91,15 +121,24 @@ Proved for every input, of any run that gives an answer:
 - GeoJSON is refused for mixing tracts just when two features with a listed id are of different tracts,
   whatever their order. That's proved of the check alone. Handing it the features and the ids, and
   telling a feature's tract from its properties, are only tested.
+- A district is higher (or lower) only if its rate is above (or below) the rest's, and its p-value
+  passed the correction for the number of districts tested. Working out that p-value, and rounding the
+  margins' one for the correction, are only tested.
+- A district's count and population are the sums over just its tracts with estimates, and its rest's
+  over all the others, so a suppressed value is never a zero in either. It goes untested just when the
+  rule above says so. Reading the names, counting its suppressed tracts, and that every district has a
+  row, in order, are only tested.
 
 The other proofs reach as far as the findings that are handed to the report and to `--csv`. Turning
 those into text is only tested, figure by figure.
 
 Also only tested: reading boundaries and options, the steadying, the redraws, which areas are doubtful,
 that a plain enclave is found, and that the same seed gives the same answer whatever the order of the
-tracts. The geometry, the shuffles, the redraws and the areas' margins are each compared with a plain
-version. Indexes and sums that aren't proved safe are checked as the program runs, and so is that a
-score is finite. It stops if such a check fails.
+tracts. That naming districts changes no label, area or survival is tested too. Of that, it's only
+proved that the study gets the tracts as they were read, and the same settings. The geometry, the
+shuffles, the redraws and the areas' margins are each compared with a plain version. Indexes and sums
+that aren't proved safe are checked as the program runs, and so is that a score is finite. It stops if
+such a check fails.
 
 That noise doesn't make a spot is tested on made-up maps of 900 tracts with no pattern, whose west side
 has small populations or wide margins (test/cities.stet). The aim is that at most 5% show an area. In
@@ -108,3 +147,15 @@ one. In four of those a western tract expects a count of 3 to 5, and in the fift
 are five times the rest's. So **doubt a small cold area when the thing counted is rare and the tracts
 differ greatly in size or in their margins**. The ordinary tests try six of the cities, and
 slow/false_alarms.stet tries them all.
+
+Districts are measured on the same 2,000 maps of each city, with 9,999 shuffles. A false alarm is a map
+with any district that's higher or lower:
+
+| Districts                     | In ten kinds of city | In the other three  |
+|-------------------------------|----------------------|---------------------|
+| The noisy west, and the east  | at most 3.7%         | 5.1%, 6.1% and 6.3% |
+| 36 square blocks of 25 tracts | at most 4.9%         | 6.3%, 9.0% and 9.7% |
+
+The two worst are cities where a western tract expects a count of 3 to 5. In the other misses, the
+west's rates have margins several times the rest's. So doubt a district that only just passes on such
+a map.

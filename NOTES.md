@@ -1,11 +1,9 @@
 # Notes
 
 ## Open questions
-- Should a district be able to stand out on a map whose tracts differ no more than noise would explain?
-  Today it can't, since its shuffles use the tracts' scores, which are then all zero. With 900 tracts of
-  1,000 people, each ± 90, an east side of 18.0% ± 0.52 against 12.0% ± 0.37 is unclear.
-- Is it acceptable that districts raise false alarms on up to 9.7% of the noisiest made-up maps?
-  README.md has the figures. The test is as the ticket gives it, which set no limit.
+- Should a tract be studied if only some of its `--count` columns are suppressed? The ticket asks for
+  "the total of the numbers in those columns", and a spreadsheet's SUM skips blanks and marks. That
+  would read them as zero, against rules 3 and 12, so today the whole tract is suppressed.
 
 ## Rules that must always hold
 1. If one tract is another's neighbor, the other is its neighbor too.
@@ -24,6 +22,9 @@
     passed the correction for the number of districts tested.
 11. Naming districts changes no tract's label, no area and no survival.
 12. A suppressed value never counts as zero in a district or its rest.
+13. With `--count`, the answer is that of a table with the totals and their margins already worked
+    out. A total or a margin that has a suppressed part is itself suppressed.
+14. The order in which `--count` names its columns doesn't change the answer.
 
 ## Other rules
 - Tracts are shuffled over the whole map, and not only among those of like precision, and surroundings
@@ -41,6 +42,11 @@
 - `*****` and -555555555 are suppressed though the Bureau uses them for an estimate with no sampling
   error. Write 0 to keep such a tract.
 - Counts and populations are whole numbers, though `12.0` will do. No number may be over 10 billion.
+- With `--count`, every cell is held to those rules, even beside a suppressed one, and so are the total
+  and its margin. A suppressed total isn't compared with the population.
+- Every column's margin goes into the total's, even where its count is zero.
+- Names in `--count` are matched by Unicode's case and spaces, so `niños,NIÑOS` gives one twice. As with
+  any option, a second `--count` replaces the first.
 - A tract with an estimate and no boundary is refused, since its id is probably misspelled. A boundary
   with no tract is ignored, so a state's file can serve one county.
 - An id on features of different tracts is refused even if the table has it as suppressed or empty, and

@@ -1,4 +1,4 @@
-// Turns the margins of error of counts into the variances and margins of rates.
+// Turns the margins of error of counts into the variances and margins of rates and totals.
 import big { Integer }
 import math
 import ./tracts { Estimate, Margin }
@@ -13,6 +13,9 @@ const least_count = 4.0
 // chosen by simulation: with less, noisy districts seem cold, and with more, the rest of the map
 // does.
 const least_share_of_usual = 1.0 / 3.0
+
+// A root is worked out to this many binary places, which is over twice what a float holds.
+const root_bits = 128
 
 // This is the Census Bureau's variance for a proportion, or for a ratio where that would be
 // negative.
@@ -48,9 +51,7 @@ pub fn Sums.of(estimates: [Estimate]) -> Sums {
 
   count_margins = estimates.map(estimate => as_written(estimate.count_margin))
   population_margins = estimates.map(estimate => as_written(estimate.population_margin))
-  var places = 0
-  for margin in count_margins + population_margins { places = max(places, margin.places) }
-
+  places = most_places(count_margins + population_margins)
   Sums {
     count: estimates.sum(estimate => estimate.count),
     population: estimates.sum(estimate => estimate.population),
@@ -88,12 +89,30 @@ pub fn Sums.margin(self) -> F64 {
   (combined.divide_to_float(scale) else panic("there are people")).sqrt() / F64(@population)
 }
 
+// Returns the margin of a total, which is the root of the sum of the squares of its parts' margins.
+// In floats, 18.9 and 25.2 would come to just under 31.5, and that could choose the formula.
+pub fn of_total(parts: [Margin]) -> F64 {
+  if parts is [only] { return only }
+
+  written = parts.map(margin => as_written(margin))
+  places = most_places(written)
+  root = sum_of_squares(written, places).magnitude.shl(2 * root_bits).sqrt().to_integer()
+  scale = Integer.from_int(10).pow(places).shl(root_bits)
+  root.divide_to_float(scale) else panic("the root of finite margins is finite")
+}
+
 // This stands for digits / 10^places.
 data Written { digits: Int, places: Int }
 
 fn as_written(margin: Margin) -> Written {
   (digits, exponent) = margin.decimal_digits() else panic("a margin is finite")
   Written { digits, places: -exponent }
+}
+
+fn most_places(margins: [Written]) -> Int {
+  var places = 0
+  for margin in margins { places = max(places, margin.places) }
+  places
 }
 
 // Each margin is first multiplied by 10^places, which has to make it whole.

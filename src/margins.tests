@@ -124,3 +124,23 @@ test "a huge margin that's taken away doesn't swallow a small one" {
   (huge, small) = (estimate(5, 10, 1e10, 1e10), estimate(5, 10, each(0.0, 0.1, 1e-120, 5e-324)))
   expect Sums.of([huge, small]).without(Sums.of([huge])).margin() == Sums.of([small]).margin()
 }
+
+test "a total's margin is the unrounded root of the sum of the squares" (parts: List<u16>) {
+  squares = parts.sum(part => Int(part) * Int(part))
+  expect of_total(parts.map(part => F64(part))) == F64(squares).sqrt()
+}
+
+test "a total's margin is exact if it can be written exactly" {
+  size = F64(each(0..200))
+  scale = each(10.0, 1000.0)
+  expect of_total([3.0 * size / scale, 4.0 * size / scale]) == 5.0 * size / scale
+}
+
+test "a part with no margin leaves the other's as it is, however small or large" {
+  margin: Margin = each(0.0, 5e-324, 1e-200, 0.1, 14.142135623730951, 1e10)
+  expect of_total([margin]) == margin and of_total([0.0, margin]) == margin
+}
+
+test "a total's margin doesn't depend on the order of its parts" (parts: List<Margin>) {
+  expect of_total(parts) == of_total(parts.sorted_by(margin => margin))
+}

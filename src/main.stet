@@ -4,6 +4,7 @@ import io
 import system
 import ./boundaries { Boundary }
 import ./comparing
+import ./count_columns
 import ./district_names
 import ./district_rows
 import ./geojson
@@ -58,7 +59,7 @@ fn read_boundaries(text: Str, id_property: Str, table: Table) -> Map<Text, Bound
 fn check(options: Options) -> Text {
   // The study gets the tracts just as they were read, and what's written up is just what it found.
   claim before study.run(studied, _, _) {
-    any tracts.read_table(_) returned table { identical(table.tracts, studied) }
+    any tracts.read_table(_, _) returned table { identical(table.tracts, studied) }
   }
 
   claim before report.write(_, written, shown_plan, _) {
@@ -94,7 +95,10 @@ fn check(options: Options) -> Text {
   }
 
   (table, names) = load(options.tracts, text => {
-    (tracts.read_table(text), options.districts.map(column => district_names.read(text, column)))
+    (
+      tracts.read_table(text, count_columns.usual),
+      options.districts.map(column => district_names.read(text, column)),
+    )
   })
 
   outlines = load(options.boundaries, text => read_boundaries(text, options.id_property, table))

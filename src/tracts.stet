@@ -1,5 +1,7 @@
 // Reads the table of tracts, and keeps suppressed values from becoming numbers.
+import ./count_columns { CountColumn }
 import ./input { BadInput, Row }
+import ./margins
 
 // No count, population or margin can be more than everyone on Earth.
 const max_people = 10_000_000_000
@@ -32,14 +34,14 @@ const suppression_codes: List<F64> = [
   -222222222.0, -333333333.0, -555555555.0, -666666666.0, -888888888.0, -999999999.0,
 ]
 
-pub fn read_table(text: Str) -> Table {
+pub fn read_table(text: Str, columns: [CountColumn]) -> Table {
   // Each tract says just what its row does, and no row is dropped.
-  claim if succeeds and rows_of(text) returns rows {
+  claim if succeeds and rows_of(text, columns) returns rows {
     (every tract in result.tracts {
-      any row in rows { is_read_from(tract, row) }
+      any row in rows { is_read_from(tract, row, columns) }
     })
       and every row in rows {
-        any tract in result.tracts { is_read_from(tract, row) }
+        any tract in result.tracts { is_read_from(tract, row, columns) }
       }
   }
 
@@ -48,7 +50,7 @@ pub fn read_table(text: Str) -> Table {
     every at in 1..result.tracts.size { result.tracts[at - 1].id < result.tracts[at].id }
   }
 
-  rows = rows_of(text)
+  rows = rows_of(text, columns)
   if rows.is_empty() { fail BadInput { message: "it lists no tracts" } }
 
   var tracts = List<Tract>(), ids = Set<Text>()
@@ -58,7 +60,7 @@ pub fn read_table(text: Str) -> Table {
       every b in 0..a { tracts[a].id != tracts[b].id }
     }
 
-    tract = read_tract(row, ids) catch e { fail e.at_line(row.line) }
+    tract = read_tract(row, columns, ids) catch e { fail e.at_line(row.line) }
     ids.add(tract.id)
     tracts.push(tract)
   }
@@ -67,18 +69,22 @@ pub fn read_table(text: Str) -> Table {
   Table { tracts, has_population_margins: rows[0].cells.has("population_moe") }
 }
 
-pub fn rows_of(text: Str) -> List<Row> {
-  input.read_rows(text, ["tract", "count", "population", "count_moe"], ["population_moe"])
+pub fn rows_of(text: Str, columns: [CountColumn]) -> List<Row> {
+  var required: List<Str> = ["tract"]
+  for column in columns { required.push(column.count) }
+  required.push("population")
+  for column in columns { required.push(column.margin) }
+  input.read_rows(text, required, ["population_moe"])
 }
 
-pub spec fn is_read_from(tract: Tract, row: Row) -> Bool {
+pub spec fn is_read_from(tract: Tract, row: Row, columns: [CountColumn]) -> Bool {
   has_population_margin = row.cells.has("population_moe")
   row.cells.get("tract") is some(id) and id == tract.id and match tract.values {
-    // Each number of an estimate was written out in its cell. So a blank, a mark or a negative code
-    // never becomes zero, or any other number.
-    :known(estimate) => spells(row, "count", F64(estimate.count))
+    // Each number that goes into an estimate was written out in its cell. So a blank, a mark or a
+    // negative code never becomes zero, or any other number.
+    :known(estimate) => is_total(row, columns, estimate.count)
       and spells(row, "population", F64(estimate.population))
-      and spells(row, "count_moe", estimate.count_margin)
+      and is_total_margin(row, columns, estimate.count_margin)
       and if has_population_margin {
         spells(row, "population_moe", estimate.population_margin)
       } else {
@@ -88,11 +94,28 @@ pub spec fn is_read_from(tract: Tract, row: Row) -> Bool {
     :no_people => spells(row, "population", 0.0)
 
     // A tract is only called suppressed if one of its cells has no number.
-    :suppressed => not is_number(row, "count")
+    :suppressed => (any column in columns { not is_number(row, column.count) })
       or not is_number(row, "population")
-      or not is_number(row, "count_moe")
+      or (any column in columns { not is_number(row, column.margin) })
       or (has_population_margin and not is_number(row, "population_moe"))
   }
+}
+
+spec fn is_total(row: Row, columns: [CountColumn], total: Int) -> Bool {
+  (every column in columns { spells(row, column.count, F64(people_in(row, column.count))) })
+    and total == columns.sum(column => people_in(row, column.count))
+}
+
+spec fn is_total_margin(row: Row, columns: [CountColumn], margin: F64) -> Bool {
+  (every column in columns { is_number(row, column.margin) })
+    and if columns is [only] { spells(row, only.margin, margin) }
+}
+
+// This is negative if the cell has no number, so that no cell spells it.
+spec fn people_in(row: Row, column: Str) -> Int {
+  cell = row.cells.get(column) else return -1
+  number = cell.to_float() else return -1
+  number.to_int(0, max_people) else -1
 }
 
 spec fn is_number(row: Row, column: Str) -> Bool {
@@ -103,19 +126,21 @@ spec fn spells(row: Row, column: Str, value: F64) -> Bool {
   row.cells.get(column) is some(cell) and cell.to_float() is some(number) and 0.0 <= number == value
 }
 
-fn read_tract(row: Row, earlier_ids: Set<Text>) -> Tract {
-  claim if succeeds { is_read_from(result, row) and not earlier_ids.has(result.id) }
+fn read_tract(row: Row, columns: [CountColumn], earlier_ids: Set<Text>) -> Tract {
+  claim if succeeds {
+    is_read_from(result, row, columns) and not earlier_ids.has(result.id)
+  }
 
   id = input.tract_id(row.cells["tract"])
   if earlier_ids.has(id) { fail BadInput { message: "tract {id} is listed twice" } }
-  Tract { id, values: read_values(row.cells) }
+  Tract { id, values: read_values(row, columns) }
 }
 
-fn read_values(cells: Map<Text, Text>) -> Values {
-  count = read_people("count", cells["count"])
-  population = read_people("population", cells["population"])
-  count_margin = read_number("count_moe", cells["count_moe"])
-  population_margin: Margin? = if cells.get("population_moe") is some(cell) {
+fn read_values(row: Row, columns: [CountColumn]) -> Values {
+  count = read_total(row, columns)
+  population = read_people("population", row.cells["population"])
+  count_margin = read_total_margin(row, columns)
+  population_margin: Margin? = if row.cells.get("population_moe") is some(cell) {
     read_number("population_moe", cell)
   } else {
     0.0
@@ -132,6 +157,25 @@ fn read_values(cells: Map<Text, Text>) -> Values {
     count_margin: count_margin else return :suppressed,
     population_margin: population_margin else return :suppressed,
   })
+}
+
+// Returns none if any part is suppressed, since a total of the others would read that part as zero.
+fn read_total(row: Row, columns: [CountColumn]) -> People? {
+  parts = columns.map(column => read_people(column.count, row.cells[column.count]))
+  var total = 0
+  for part in parts { total += try part }
+  if total <= max_people { return total }
+  fail BadInput { message: "the count, {total}, is more than any population" }
+}
+
+// Returns none if any part's margin is suppressed.
+fn read_total_margin(row: Row, columns: [CountColumn]) -> Margin? {
+  parts = columns.map(column => read_number(column.margin, row.cells[column.margin]))
+  var known = List<Margin>()
+  for part in parts { known.push(try part) }
+  margin = margins.of_total(known)
+  Margin.of(margin)
+    else fail BadInput { message: "the count's margin, {margin}, is over 10 billion" }
 }
 
 // A whole number may be written as 12.0, as it is by tools that store a column with gaps as floats.

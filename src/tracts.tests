@@ -1,15 +1,18 @@
 const header = "tract,count,population,count_moe,population_moe\n"
 
-fn values_of(cells: Str) -> Values { read_table("{header}a,{cells}\n").tracts[0].values }
+fn values_of(cells: Str) -> Values {
+  read_table("{header}a,{cells}\n", count_columns.usual).tracts[0].values
+}
 
-fn mistake_in(text: Str) -> Text {
-  _ = read_table(text) catch e { return e.message }
+fn mistake_in(text: Str, columns: [CountColumn] = count_columns.usual) -> Text {
+  _ = read_table(text, columns) catch e { return e.message }
   "none"
 }
 
 test "columns are found by name, and tracts are sorted by id" {
   table = read_table(
-    "\u{feff}Population, Tract ,name,COUNT_MOE,count\r\n90,02,B,1.5,9\r\n50, 01 ,A,4,5.0\r\n"
+    "\u{feff}Population, Tract ,name,COUNT_MOE,count\r\n90,02,B,1.5,9\r\n50, 01 ,A,4,5.0\r\n",
+    count_columns.usual,
   )
   expect table.tracts.map(tract => tract.id) == ["01", "02"]
   expect table.tracts[0].values
@@ -39,7 +42,7 @@ test "a suppressed value in any column leaves the tract without an estimate" {
 }
 
 test "a table says whether it has margins for its populations" {
-  expect read_table("{header}a,1,2,3,\n").has_population_margins
+  expect read_table("{header}a,1,2,3,\n", count_columns.usual).has_population_margins
 }
 
 test "a cell that's neither a number nor a known mark is a mistake" {
@@ -62,4 +65,52 @@ test "a table needs its columns, and a different id in each row" {
   expect mistake_in("{header}a,1,2,3,4\na,1,2,3,4") == "line 3: tract a is listed twice"
   expect mistake_in("{header},1,2,3,4") == "line 2: tract is blank"
   expect mistake_in("{header}a,1,2").contains("line 2")
+}
+
+const children_header = "tract,boys,girls,boys_moe,girls_moe,population\n"
+
+const children: List<CountColumn> = [
+  CountColumn { count: "boys", margin: "boys_moe" },
+  CountColumn { count: "girls", margin: "girls_moe" },
+]
+
+fn total_of(cells: Str) -> Values {
+  read_table("{children_header}a,{cells}", children).tracts[0].values
+}
+
+fn mistake_in_total(cells: Str) -> Text { mistake_in("{children_header}a,{cells}", children) }
+
+test "several columns are added up, and a zero's margin counts too" {
+  expect total_of("{each("60,40", "0,100.0")},9,12,100")
+    == :known(Estimate { count: 100, population: 100, count_margin: 15.0, population_margin: 0.0 })
+}
+
+test "one suppressed part or margin leaves the tract without an estimate" {
+  var cells: List<Text> = ["20", "30", "9", "12"]
+  cells[each(0..4)] = each(suppressed_cells)
+  expect total_of("{cells.join(",")},100") == :suppressed
+}
+
+test "a suppressed total isn't compared with the population" {
+  expect total_of("101,-,9,12,100") == :suppressed
+  expect total_of("0,-,12,**,0") == :no_people
+}
+
+test "a mistake in a part is refused by its column, even beside a suppressed one" {
+  expect mistake_in_total("1.5,2.5,9,12,100")
+    == `line 2: boys has to be a whole number, but is "1.5"`
+  expect mistake_in_total("{each("5", "")},-3,9,12,100")
+    == `line 2: girls has to be from 0 to 10 billion, but is "-3"`
+  expect mistake_in_total("5,5,{each("9", "")},-12,100")
+    == `line 2: girls_moe has to be from 0 to 10 billion, but is "-12"`
+}
+
+test "a total and its margin have the limits of a single count" {
+  expect mistake_in_total("60,41,9,{each("12", "**")},100")
+    == "line 2: the count, 101, is more than the population, 100"
+  expect mistake_in_total("1e10,1,9,12,{each("1e10", "")}")
+    == "line 2: the count, 10000000001, is more than any population"
+  expect mistake_in_total("5,5,7.5e9,1e10,100")
+    == "line 2: the count's margin, 12500000000, is over 10 billion"
+  expect mistake_in_total("4e9,6e9,6e9,8e9,1e10") == "none"
 }

@@ -4,7 +4,7 @@ import io
 import system
 import ./boundaries { Boundary }
 import ./comparing
-import ./count_columns
+import ./count_columns { BadNames }
 import ./district_names
 import ./district_rows
 import ./geojson
@@ -25,6 +25,7 @@ type Distance = F64 where 0.0 <= it <= 1e12, "must be from 0 to 1e12"
 data Options {
   tracts: cli.File,  // CSV with tract, count, population, count_moe and maybe population_moe
   boundaries: cli.File,  // GeoJSON, or CSV with tract, x, y and maybe ring for each corner
+  count: Text?,  // add up these columns as the count, as in boys,girls. Margins are in NAME_moe
   csv: Bool,  // print a row for each tract, or each district, in place of the report
   districts: Text?,  // a column of TRACTS that names districts, to test each against the rest
   fdr: FalseDiscoveryRate = 0.05,  // the false discovery rate to allow
@@ -36,7 +37,10 @@ data Options {
 }
 
 Options is cli.Cli {
-  tracts as "TRACTS", boundaries as "BOUNDARIES", districts as "--districts COLUMN"
+  tracts as "TRACTS",
+  boundaries as "BOUNDARIES",
+  count as "--count COLUMNS",
+  districts as "--districts COLUMN"
 }
 
 fn Options.plan(self) -> Plan {
@@ -94,9 +98,11 @@ fn check(options: Options) -> Text {
     any comparing.run(_, _, _, _) returned found { identical(found, written) }
   }
 
+  counted = options.count.map(list => count_columns.read_names(list))
   (table, names) = load(options.tracts, text => {
+    columns = counted.map(wanted => count_columns.find(text, wanted)) else count_columns.usual
     (
-      tracts.read_table(text, count_columns.usual),
+      tracts.read_table(text, columns),
       options.districts.map(column => district_names.read(text, column)),
     )
   })
@@ -119,6 +125,8 @@ fn main() -> u8 {
   output = check(options) catch e {
     return match e {
       BadInput(mistake) => io.report(1, "hotspots: {system.unquoted_line(mistake.message)}")
+      BadNames(mistake) =>
+        io.report(2, "hotspots: --count: {system.unquoted_line(mistake.message)}")
       io.Error(reason) => io.report(2, "hotspots: {reason}")
     }
   }

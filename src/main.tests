@@ -367,6 +367,10 @@ test "an area's place doesn't depend on what's suppressed, or on where the city 
   )
 }
 
+fn square_corners(id: Str, x: Int, y: Int) -> Text {
+  "{id},{x},{y}\n{id},{x + 1},{y}\n{id},{x + 1},{y + 1}\n{id},{x},{y + 1}\n"
+}
+
 // Runs `scene` on a city of squares. A tract's id is its column and its row, as in 0405.
 fn with_city(columns: Str, width: Int, height: Int, cells_at: fn(Int, Int) -> Text, scene: fn()) {
   var table: Text = columns, corners = "tract,x,y\n"
@@ -374,9 +378,7 @@ fn with_city(columns: Str, width: Int, height: Int, cells_at: fn(Int, Int) -> Te
     for y in 0..height {
       id = "{x.zero_pad(2)}{y.zero_pad(2)}"
       table += "{id},{cells_at(x, y)}\n"
-      for (right, up) in [(0, 0), (1, 0), (1, 1), (0, 1)] {
-        corners += "{id},{x + right},{y + up}\n"
-      }
+      corners += square_corners(id, x, y)
     }
   }
 
@@ -871,4 +873,133 @@ test "no figure of any district changes when the rows are shuffled" (seed: u8) w
       expect run_command("{command} --seed 2") != before
     },
   )
+}
+
+// Runs `scene` on a city of squares, whose `rows` go up each column in turn. A tract's id is its
+// column and its row, counted from 1.
+fn with_small_city(columns: Str, height: Int, rows: [Text], scene: fn()) {
+  var table = "tract,{columns}\n", corners = "tract,x,y\n"
+  for at, cells in rows {
+    (x, y) = (at / height, at % height)
+    id = "{x + 1}{y + 1}"
+    table += "{id},{cells}\n"
+    corners += square_corners(id, x, y)
+  }
+
+  with_files(table, corners, scene)
+}
+
+const children_columns = "boys,girls,boys_moe,girls_moe,population,population_moe"
+
+const boys_and_girls: List<Text> = [
+  "49,46", "53,57", "44,42", "57,50", "49,48", "57,57",
+  "54,46", "49,46", "58,54", "42,44", "47,43", "51,42",
+  "50,57", "54,55", "54,56", "46,53", "45,43", "46,57",
+  "48,50", "55,51", "55,58", "204,203", "205,199", "202,192",
+  "50,47", "52,45", "48,50", "201,195", "194,207", "207,194",
+  "53,44", "55,46", "42,51", "205,205", "195,193", "193,204",
+]
+
+test "a hot area is found in the total of two columns" with scenarios {
+  set_time_limit(120s)
+  with_small_city(children_columns, 6, boys_and_girls.map(counts => "{counts},9,12,1000,0"), () => {
+    expect run_command("tracts corners --count boys,girls") == CommandResult {
+      stdout: """
+        Found 1 hot area and 0 cold areas.
+        Tested 36 tracts. The overall rate is 17.5%.
+
+        Area   Centered   Tracts  Population   Rate  Margin    Survives
+        hot 1  northeast       4       4,000  39.6%  ±0.75%  200 of 200
+
+        hot 1: 54, 55, 56, 65
+
+        Method: local Moran tests of steadied rates against 99,999 shuffled maps (seed
+        1), corrected for 36 tests at a false discovery rate of 5%. An area survives a
+        redraw of the estimates if more than half of its tracts keep their label.
+
+        """,
+    }
+  })
+}
+
+const three_ages: List<Text> = [
+  "43,44,42", "45,45,43", "42,42,42", "45,46,44",
+  "42,43,46", "46,44,44", "43,42,44", "43,42,44",
+  "80,79,79", "80,80,80", "78,82,80", "81,82,79",
+  "79,79,81", "80,78,82", "80,78,80", "82,80,82",
+]
+
+test "districts are compared by the total, however its columns are typed" with scenarios {
+  columns = "Young,middle,old,Young_moe,middle_moe,old_moe,population,population_moe,side"
+  rows = List.filled_by(16, at => "{three_ages[at]},20,21,23,1000,30,{["west", "east"][at / 8]}")
+  with_small_city(columns, 4, rows, () => {
+    expect run_command("{side_rows} --count 'OLD, young ,Middle'") == CommandResult {
+      stdout: """
+        district,finding,tracts,suppressed,count,population,rate,margin,rest_rate,rest_margin,p_value
+        east,higher,8,0,1921,8000,0.240125,0.0128360137,0.13075,0.0130125612,0.00022
+        west,lower,8,0,1046,8000,0.13075,0.0130125612,0.240125,0.0128360137,0.0002
+
+        """,
+    }
+  })
+}
+
+test "count and count_moe are neither needed nor read if another column is named" with scenarios {
+  rows = [100, 110, 90].map(poor => "5000,{poor},40,1000")
+  with_small_city("count,poor,poor_moe,population", 1, rows, () => {
+    expect run_command("tracts corners --count poor --csv") == CommandResult {
+      stdout: """
+        tract,label,area,rate,steadied_rate,neighbors,moran_i,p_value,survival
+        11,not_significant,,0.1,0.1,1,,1,
+        21,not_significant,,0.11,0.1,2,,1,
+        31,not_significant,,0.09,0.1,1,,1,
+
+        """,
+    }
+  })
+}
+
+test "count may be one of the columns that are added up" with scenarios {
+  rows: List<Text> = [
+    "30,30,70,40,1000,0", "0,14,120,48,1000,0", "80,48,0,14,1000,0", "0,12,0,12,0,12",
+  ]
+  with_small_city("count,count_moe,extra,extra_moe,population,population_moe", 1, rows, () => {
+    expect run_command("tracts corners --count count,extra --csv") == CommandResult {
+      stdout: """
+        tract,label,area,rate,steadied_rate,neighbors,moran_i,p_value,survival
+        11,not_significant,,0.1,0.1,1,,1,
+        21,not_significant,,0.12,0.1,2,,1,
+        31,not_significant,,0.08,0.1,1,,1,
+        41,no_people,,,,,,,
+
+        """,
+    }
+  })
+}
+
+test "a total above the population, or a missing column, exits with 1" with scenarios {
+  with_small_city(children_columns, 1, ["60,41,9,12,100,0", "10,10,9,12,100,0"], () => {
+    expect run_command("tracts corners --count boys,girls") == CommandResult {
+      exit_code: 1,
+      stderr: "hotspots: tracts: line 2: the count, 101, is more than the population, 100\n",
+    }
+
+    write_file("tracts", "tract,boys,boys_moe,girls,population\n11,20,9,20,100\n21,10,9,10,100\n")
+    expect run_command("tracts corners --count boys,girls") == CommandResult {
+      exit_code: 1,
+      stderr: "hotspots: tracts: the first line has to name a column \"girls_moe\"\n",
+    }
+  })
+}
+
+test "a name that's repeated or empty exits with 2" with scenarios {
+  with_small_city(children_columns, 1, ["20,20,9,12,100,0", "10,10,9,12,100,0"], () => {
+    expect run_command("tracts corners --count boys,girls,boys") == CommandResult {
+      exit_code: 2,
+      stderr: "hotspots: --count: the column \"boys\" is named twice\n",
+    }
+
+    expect run_command("tracts corners --count ''")
+      == CommandResult { exit_code: 2, stderr: "hotspots: --count: a column's name is empty\n" }
+  })
 }

@@ -1003,3 +1003,58 @@ test "a name that's repeated or empty exits with 2" with scenarios {
       == CommandResult { exit_code: 2, stderr: "hotspots: --count: a column's name is empty\n" }
   })
 }
+
+// A cell is none if it's suppressed.
+data Part { count: Int?, margin: Int? }
+
+fn draw_cell(edit rng: random.Rng, least: Int) -> Int? {
+  if rng.below(60) == 0 { none } else { least + rng.below(20) }
+}
+
+fn cell_of(number: Int?) -> Text { number.map(value => "{value}") else "" }
+
+// Works out a row's count and count_moe by hand, leaving blank whichever has a suppressed part.
+fn worked_out(parts: [Part]) -> Text {
+  counts = parts.filter_map(part => part.count)
+  squares = parts.filter_map(part => part.margin).map(margin => margin * margin)
+  count = if counts.size == parts.size { "{counts.sum()}" } else { "" }
+  margin = if squares.size == parts.size { "{F64(squares.sum()).sqrt()}" } else { "" }
+  "{count},{margin}"
+}
+
+test "columns in any order give the answer of totals that are already worked out" (seed: u8)
+    with scenarios {
+  set_time_limit(120s)
+  var rng = random.new(seed)
+  rows = List.filled_by(36, at => {
+    (side, least) = if at < 24 { ("west", 0) } else { ("east", 100) }
+    parts = List.filled_by(3, _ => {
+      Part { count: draw_cell(edit rng, least), margin: draw_cell(edit rng, 0) }
+    })
+
+    cells = parts.map(part => "{cell_of(part.count)},{cell_of(part.margin)}")
+    "{cells.join(",")},{worked_out(parts)},1000,40,{side}"
+  })
+
+  var names: List<Text> = ["a", "b", "c"]
+  rng.shuffle(edit names)
+  columns = "a,a_moe,b,b_moe,c,c_moe,count,count_moe,population,population_moe,side"
+  with_small_city(columns, 6, rows, () => {
+    for options in ["--csv", "--districts side", "--csv --districts side"] {
+      command = "tracts corners --shuffles 999 --redraws 3 --fdr 0.2 {options}"
+      expected = run_command(command)
+      expect expected.stdout.contains("hot 1") or expected.stdout.contains("east,higher")
+      expect run_command("{command} --count {names.join(",")}") == expected
+    }
+  })
+}
+
+test "rounding a total's margin doesn't choose the Bureau's formula" with scenarios {
+  // Each is 210 ± 31.5 of 300 ± 45, whose margins just cancel.
+  rows = List.filled<Text>(2, "100,110,18.9,25.2,300,45,210,31.5,all")
+  with_small_city("{children_columns},count,count_moe,side", 1, rows, () => {
+    expected = run_command(side_rows)
+    expect expected.stdout.ends_with(",0.7,0,,,\n")
+    expect run_command("{side_rows} --count boys,girls") == expected
+  })
+}

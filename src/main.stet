@@ -61,6 +61,13 @@ fn read_boundaries(text: Str, id_property: Str, table: Table) -> Map<Text, Bound
 }
 
 fn check(options: Options) -> Text {
+  // Without --count, the table is read by its count and count_moe alone.
+  claim before tracts.read_table(_, added) {
+    if options.count is none {
+      added is [only] and only.count == "count" and only.margin == "count_moe"
+    }
+  }
+
   // The study gets the tracts just as they were read, and what's written up is just what it found.
   claim before study.run(studied, _, _) {
     any tracts.read_table(_, _) returned table { identical(table.tracts, studied) }

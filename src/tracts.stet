@@ -161,6 +161,13 @@ fn read_values(row: Row, columns: [CountColumn]) -> Values {
 
 // Returns none if any part is suppressed, since a total of the others would read that part as zero.
 fn read_total(row: Row, columns: [CountColumn]) -> People? {
+  claim if succeeds {
+    match result {
+      some(total) => is_total(row, columns, total)
+      none => any column in columns { not is_number(row, column.count) }
+    }
+  }
+
   parts = columns.map(column => read_people(column.count, row.cells[column.count]))
   var total = 0
   for part in parts { total += try part }
@@ -170,6 +177,13 @@ fn read_total(row: Row, columns: [CountColumn]) -> People? {
 
 // Returns none if any part's margin is suppressed.
 fn read_total_margin(row: Row, columns: [CountColumn]) -> Margin? {
+  claim if succeeds {
+    match result {
+      some(margin) => is_total_margin(row, columns, margin)
+      none => any column in columns { not is_number(row, column.margin) }
+    }
+  }
+
   parts = columns.map(column => read_number(column.margin, row.cells[column.margin]))
   var known = List<Margin>()
   for part in parts { known.push(try part) }

@@ -43,7 +43,7 @@
   error. Write 0 to keep such a tract.
 - Counts and populations are whole numbers, though `12.0` will do. No number may be over 10 billion.
 - With `--count`, every cell is held to those rules, even beside a suppressed one, and so are the total
-  and its margin. A suppressed total isn't compared with the population.
+  and its margin. A total with a suppressed part is refused if its other parts exceed the population.
 - Every column's margin goes into the total's, even where its count is zero.
 - Names in `--count` are matched by Unicode's case and spaces, so `niños,NIÑOS` gives one twice. As with
   any option, a second `--count` replaces the first.

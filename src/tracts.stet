@@ -137,7 +137,7 @@ fn read_tract(row: Row, columns: [CountColumn], earlier_ids: Set<Text>) -> Tract
 }
 
 fn read_values(row: Row, columns: [CountColumn]) -> Values {
-  count = read_total(row, columns)
+  total = read_total(row, columns)
   population = read_people("population", row.cells["population"])
   count_margin = read_total_margin(row, columns)
   population_margin: Margin? = if row.cells.get("population_moe") is some(cell) {
@@ -146,33 +146,43 @@ fn read_values(row: Row, columns: [CountColumn]) -> Values {
     0.0
   }
 
-  if count is some(part) and population is some(whole) and part > whole {
+  if population is some(whole) and total.least > whole {
+    part = if total.is_complete { "{total.least}" } else { "at least {total.least}" }
     fail BadInput { message: "the count, {part}, is more than the population, {whole}" }
   }
 
   if population == 0 { return :no_people }
+  if not total.is_complete { return :suppressed }
   :known(Estimate {
-    count: count else return :suppressed,
+    count: total.least,
     population: population else return :suppressed,
     count_margin: count_margin else return :suppressed,
     population_margin: population_margin else return :suppressed,
   })
 }
 
-// Returns none if any part is suppressed, since a total of the others would read that part as zero.
-fn read_total(row: Row, columns: [CountColumn]) -> People? {
+// If a part is suppressed, the sum of the others is only the least that the count could be.
+data Total { least: People, is_complete: Bool }
+
+fn read_total(row: Row, columns: [CountColumn]) -> Total {
   claim if succeeds {
-    match result {
-      some(total) => is_total(row, columns, total)
-      none => any column in columns { not is_number(row, column.count) }
+    if result.is_complete {
+      is_total(row, columns, result.least)
+    } else {
+      any column in columns { not is_number(row, column.count) }
     }
   }
 
-  parts = columns.map(column => read_people(column.count, row.cells[column.count]))
-  var total = 0
-  for part in parts { total += try part }
-  if total <= max_people { return total }
-  fail BadInput { message: "the count, {total}, is more than any population" }
+  var sum = 0, is_complete = true
+  for column in columns {
+    match read_people(column.count, row.cells[column.count]) {
+      some(part) => sum += part
+      none => is_complete = false
+    }
+  }
+
+  least = People.of(sum) else fail BadInput { message: "the count is more than any population" }
+  Total { least, is_complete }
 }
 
 // Returns none if any part's margin is suppressed.

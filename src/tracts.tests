@@ -91,8 +91,10 @@ test "one suppressed part or margin leaves the tract without an estimate" {
   expect total_of("{cells.join(",")},100") == :suppressed
 }
 
-test "a suppressed total isn't compared with the population" {
-  expect total_of("101,-,9,12,100") == :suppressed
+test "a total with a suppressed part is refused only if the others are already too many" {
+  expect mistake_in_total("{each("101,-", "-,101")},9,12,100")
+    == "line 2: the count, at least 101, is more than the population, 100"
+  expect total_of("100,-,9,12,100") == :suppressed
   expect total_of("0,-,12,**,0") == :no_people
 }
 
@@ -109,7 +111,7 @@ test "a total and its margin have the limits of a single count" {
   expect mistake_in_total("60,41,9,{each("12", "**")},100")
     == "line 2: the count, 101, is more than the population, 100"
   expect mistake_in_total("1e10,1,9,12,{each("1e10", "")}")
-    == "line 2: the count, 10000000001, is more than any population"
+    == "line 2: the count is more than any population"
   expect mistake_in_total("5,5,7.5e9,1e10,100")
     == "line 2: the count's margin, 12500000000, is over 10 billion"
   expect mistake_in_total("4e9,6e9,6e9,8e9,1e10") == "none"

@@ -14,18 +14,20 @@ pub data BadNames { message: Text }
 // Reads a list such as "boys, girls". The names come back sorted, so that the order in which they
 // were typed can't matter, even to which mistake in the table is found first.
 pub fn read_names(list: Str) -> List<Text> {
-  var names = List<Text>(), keys = Set<Text>()
+  var names = Map<Text, Text>()
   for typed in list.split(',') {
     name = unicode.trim(typed)
     if name.is_empty() { fail BadNames { message: "a column's name is empty" } }
-    if not keys.add(unicode.name_key(name)) {
-      fail BadNames { message: "the column \"{name}\" is named twice" }
+    key = unicode.name_key(name)
+    if names.get(key) is some(first) {
+      respelled = if name == first { "" } else { ", once as \"{name}\"" }
+      fail BadNames { message: "the column \"{first}\" is named twice{respelled}" }
     }
 
-    names.push(name)
+    names[key] = name
   }
 
-  names.sorted()
+  names.values().sorted()
 }
 
 // Finds each named column, and its margin's, in the first line of the table.

@@ -69,13 +69,29 @@ is `not tested` if it has fewer than two estimates, or no rest, or if half or mo
 suppressed. *Tracts* gives those with estimates, of those plus the suppressed, which are in no other
 figure. The last two columns are its shares of the map's population and count.
 
+If noise would explain all of the tracts' differences, no district is higher or lower, even one whose
+gap from the rest is well beyond their margins.
+
 With `--csv` too, you get a row for each district in place of the tracts, with its uncorrected p-value.
 On four cores, 3,000 tracts in 100 districts take about a second, and 85,000 in two halves about 20.
+
+## Adding up several columns
+If your count is spread over several columns of the tracts table, name them, in any order or case:
+
+    out/hotspots tracts.csv corners.csv --count boys,girls
+
+Each needs its margin in a column of the same name with `_moe` added, such as `boys_moe`. A tract's
+count is their total, and its margin is the root of the sum of the squares of theirs, unrounded. `count`
+and `count_moe` are then not read, unless you name `count`. It works with `--csv` and `--districts`.
+
+**If any of a tract's parts or their margins is suppressed, so is the tract.** A spreadsheet's SUM would
+count that part as zero, and make the rate look lower than it may be.
 
 ## What you supply
 - **Tracts:** CSV with the columns `tract`, `count`, `population`, `count_moe` and, if you have it,
   `population_moe`. Margins are at 90% confidence, as the Census Bureau publishes them. Leave a
   suppressed value blank, or keep the Bureau's mark or code. Its tract is listed as not tested.
+  With `--count`, your own columns take the place of `count` and `count_moe`.
 - **Boundaries:** GeoJSON, with each tract's id in `GEOID` (or see `--id-property`). Or CSV with the
   columns `tract`, `x` and `y`, and a row for each corner, in order around the tract. If a tract has
   several pieces or a hole, tell them apart in a `ring` column.
@@ -109,6 +125,10 @@ Proved for every input, of any run that gives an answer:
   mark or a negative code is never read as zero. With no `population_moe` column, that margin is 0.
   The tracts that are studied are just those that have people and all their numbers, and they're read
   in the order of their ids. Splitting the file into rows and cells is only tested.
+- With `--count`, a tract's count is the total of its cells in those columns, and it's only studied if
+  each of them spells out a whole number and each margin is a number. Finding the named columns and
+  working out the total's margin are only tested. So is that the answer is that of a table with the
+  totals already worked out, whatever the order of the names.
 - A hot tract's rate is above the overall rate, and so are its surroundings, in that its neighbors'
   scores add up to more than zero. A cold tract's are both below. A score is never on the other side
   from its rate. The overall rate and the size of a score are only tested.

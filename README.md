@@ -118,47 +118,50 @@ to tell two tracts apart still joins them,** as do CSV corners with the same id.
    If noise would explain all of the tracts' differences, every score is zero and none stands out.
 
 ## What's proved, and what's tested
-Proved for every input, of any run that gives an answer:
+These rules are proved for every input, of any run that gives an answer. The proofs start from the
+table's cells and end at the findings. Splitting a file into rows and cells, finding its columns, and
+printing the report or `--csv` are only tested.
+
 - Being neighbors is mutual. Finding which boundaries touch is only tested.
 - A tract with no neighbors is never labeled hot or cold, and is in no area.
-- A count, population or margin is only used if its own cell spells out that number, so a blank, a
-  mark or a negative code is never read as zero. With no `population_moe` column, that margin is 0.
-  The tracts that are studied are just those that have people and all their numbers, and they're read
-  in the order of their ids. Splitting the file into rows and cells is only tested.
-- With `--count`, a tract's count is the total of its cells in those columns, and it's only studied if
-  each of them spells out a whole number and each margin is a number. Finding the named columns and
-  working out the total's margin are only tested. So is that the answer is that of a table with the
-  totals already worked out, whatever the order of the names.
-- A hot tract's rate is above the overall rate, and so are its surroundings, in that its neighbors'
-  scores add up to more than zero. A cold tract's are both below. A score is never on the other side
-  from its rate. The overall rate and the size of a score are only tested.
-- Every tract in an area has passed the correction, for the number of tracts that have neighbors. The
-  correction's cutoff is the most generous that the method allows, and a tract that passes and is on
-  its surroundings' side gets its label. A p-value is twice the rarer tail of the shuffles. Counting
-  those tails, and their ties, is only tested.
+- A blank, a mark or a negative code is never read as zero. A tract is studied exactly when it has
+  people, and its counts, population and margins are all written as numbers. With no `population_moe`
+  column, that margin is 0.
+- With `--count`, a tract's count is the total of its cells in those columns. The total's margin is only
+  tested. It's also only tested that the order of the names doesn't matter, and that you'd get the same
+  answer by working out the totals yourself.
+- A hot tract's rate is above the overall rate, and its surroundings are high: its neighbors' scores add
+  up to more than zero. A cold tract is the reverse. A score is positive only if its rate is above the
+  overall rate, and negative only if it's below. The overall rate and a score's size are only tested.
+- Every tract in an area has passed the correction, for the number of tracts that have neighbors. Its
+  p-value is twice the share of maps, shuffled or real, with surroundings as high or as low, whichever
+  is rarer. Counting those maps, and their ties, is only tested.
+- The correction turns away no tract that it could pass. One that passes is hot if its score is positive
+  and its surroundings are high, both against the overall rate and against the shuffles. Cold is the
+  reverse. Where those two disagree, a tract is neither, however small its p-value.
 - Each area is connected, and is all hot or all cold, and every hot or cold tract is in one. That two
   areas never overlap, or touch with the same label, is only tested.
-- GeoJSON is refused for mixing tracts just when two features with a listed id are of different tracts,
-  whatever their order. That's proved of the check alone. Handing it the features and the ids, and
-  telling a feature's tract from its properties, are only tested.
+- The check for mixed-up GeoJSON refuses exactly when features of different tracts share an id from your
+  table, whatever their order. Giving that check the features and ids, and telling which tract a feature
+  belongs to, are only tested.
 - A district is higher (or lower) only if its rate is above (or below) the rest's, and its p-value
-  passed the correction for the number of districts tested. Working out that p-value, and rounding the
-  margins' one for the correction, are only tested.
-- A district's count and population are the sums over just its tracts with estimates, and its rest's
-  over all the others, so a suppressed value is never a zero in either. It goes untested just when the
-  rule above says so. Reading the names, counting its suppressed tracts, and that every district has a
-  row, in order, are only tested.
+  passed the correction for the number of districts tested. Working out and rounding that p-value are
+  only tested, and so is that a district which passes is always called higher or lower.
+- A district's count and population add up just its tracts with estimates, and its rest's add up all
+  the others with estimates, so a suppressed value is never a zero in either. It's `not tested` exactly
+  when it has fewer than two estimates, or no rest, or half or more of its tracts are suppressed.
+  Reading which district a tract is in, counting the suppressed tracts, and giving every district its
+  row, in order, are only tested. **Save the table as UTF-8,** or different names may be read as one.
 
-The other proofs reach as far as the findings that are handed to the report and to `--csv`. Turning
-those into text is only tested, figure by figure.
+Also only tested:
+- Reading boundaries and options, the steadying, the redraws, and which areas are doubtful. The geometry,
+  the shuffles, the redraws and the areas' margins are each compared with a plain version.
+- The same seed gives the same answer, whatever the order of the tracts.
+- Naming districts changes no label, area or survival.
+- A plain enclave is found on a map that's otherwise even. One extreme tract elsewhere can hide it.
 
-Also only tested: reading boundaries and options, the steadying, the redraws, which areas are doubtful,
-that a plain enclave is found, and that the same seed gives the same answer whatever the order of the
-tracts. That naming districts changes no label, area or survival is tested too. Of that, it's only
-proved that the study gets the tracts as they were read, and the same settings. The geometry, the
-shuffles, the redraws and the areas' margins are each compared with a plain version. Indexes and sums
-that aren't proved safe are checked as the program runs, and so is that a score is finite. It stops if
-such a check fails.
+Indexes and sums that aren't proved safe are checked as the program runs, as is that every score is
+finite. It stops if such a check fails.
 
 That noise doesn't make a spot is tested on made-up maps of 900 tracts with no pattern, whose west side
 has small populations or wide margins (test/cities.stet). The aim is that at most 5% show an area. In

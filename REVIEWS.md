@@ -63,3 +63,72 @@ Wrong or overconfident figures, with no warning in the output:
 - A tract's two pieces, in CSV with no `ring` column, are joined by edges that aren't there. One with 3
   neighbors got 21. Distant GeoJSON features with the same id and no other property are joined too.
 - Margins that cancel: nine tracts of 700 ± 105 in 1,000 ± 150 are 70.0% ±0.0%, but ±4.9% with ± 104.
+
+## 2027-01-07, at 8d6a1ed
+This looked where the review above didn't. The code is the same, so its three bugs still stand. Tried on
+the built program, with made-up data:
+- 60 small irregular maps with margins of 0, against every possible shuffle. The p-values of 519 tracts
+  and 102 districts were within 0.008. Neighbors, steadied rates and Moran's I matched.
+- 40 kinds of city with no pattern, 100 maps of each, mostly with true rates that are more skewed than
+  those in test/cities.stet. That found bug 1. A side stood out in at most 10 of any 100.
+- Odd headers, line endings, quotes, district names and GeoJSON, and extreme options and margins.
+  Nothing panicked.
+- A table of 2,400 columns, and 85,000 irregular tracts with up to 19 neighbors. Those tracts took 6 s,
+  or 140 s with the shuffles that the warning advises.
+
+Below, x and y count a grid's square tracts from 0, starting in the southwest.
+
+### Bugs, worst first
+1. **If a few scattered tracts are high, the side with the larger tracts gets false cold areas.** Where
+   the rates are near 100%, they're false hot areas.
+   - Input: 30 × 30, with `count_moe` 12. Where x < 20, a tract has 10 of 1,000 people, and elsewhere 50
+     of 5,000. The nine tracts whose x and y both end in 5 have 300 of 1,000, or 1,500 of 5,000. Then add
+     (x + 2y) mod 5 people to every population, so that the rates aren't all exactly equal.
+   - Right: no area, by rule 5. Each side's rate is 1.29%, and every ordinary tract's is 1.00%. With
+     5,000 people on both sides, the program finds none.
+   - Got: "Found 0 hot areas and 1 cold area", of 241 tracts in the east, though it's called doubtful.
+     Count everyone else instead, and the same tracts are a hot area.
+   - Drawn maps do it too, and there it may survive every redraw. These are 30 × 30, with 4,000 to 7,000
+     people in a tract, or fewer where x < 10. Each tract's true rate is drawn on its own. A full count is
+     Poisson, with a margin of 0. A survey of 1 in w gives c = w × Poisson(rate × people / w), with a
+     margin of 1.645 × √(w × c × (1 − c / people)), rounded, and at least 12.
+
+     | True rates                 | Western tracts | Count   | Has an area | Has one not doubtful |
+     |----------------------------|----------------|---------|-------------|----------------------|
+     | 1%, but 30% in 3 of 100    | 1,500 to 3,000 | 1 in 30 |   74 of 500 |              0 of 60 |
+     | the same                   | 800 to 1,600   | 1 in 15 |  192 of 500 |              1 of 60 |
+     | the same                   | 800 to 1,600   | full    |  110 of 500 |              9 of 60 |
+     | 0.2%, but 10% in 2 of 100  | 100 to 200     | full    |  499 of 500 |             60 of 60 |
+
+     Rule 5 aims for 5%, and the worst that README.md admits is 13%. It says to doubt a small cold area,
+     but the last row's reach 28 tracts. With the same tracts moved to random places, 4 to 12 of 500 maps
+     have an area.
+2. **For a tract, a shuffle that deals the very same rates isn't a tie, unless they're all one rate.** It
+   takes many tracts with exactly equal rates, so real tables will seldom show it.
+   - Input: bug 1's grid without the added people, and with `count_moe` 0. Give the tract at x = 22,
+     y = 10 a count of 0.
+   - Right: no area. Each of that tract's neighbors has one 0% and seven 1% around it, and 1.66% of all
+     shuffles deal just those rates. NOTES.md says "Equal rates tie even if their scores differ", so p is
+     at least 0.033, which doesn't pass the correction. With 5,000 people on both sides, there's no area.
+   - Got: all eight are `cold` at p = 0.00002. They're an area at 1.0%, the rate of 890 of the 900 tracts,
+     and it survives 200 of 200.
+
+### For the owner to decide
+The first three use 12 × 12 with 100 ± 20 of 1,000 people, and 400 ± 20 in the northwest 4 × 4.
+- **Small gaps between boundaries can hide a plain area.** Move each tract's corners at random by up to
+  0.00001, which in degrees is about a meter, and "no part of the map stands out from chance". Forty tracts
+  are listed as having no neighbors, but `--snap` is only suggested if no two touch. With `--snap 0.0001`,
+  the area is found.
+- **A distant island can reverse "Centered".** Add one suppressed tract at x = -40, y = 40, and the
+  northwest corner is called `southeast`. NOTES.md allows that, but neither the report nor README.md warns.
+- A county's total, if it has a row and an outline, is studied as one more tract around the others. The
+  area went from 13 tracts to 15, with no warning.
+- `NA` in the districts column, which is how R writes a missing value, is tested as a district. In a count
+  it means suppressed. `1`, `01` and `1.0` are three districts, and `Ward 1` with two spaces is another.
+- A misspelled `population_moe`, such as `pop_moe`, makes the populations exact. The report says so, but
+  `--csv` doesn't.
+- These are refused with exit 1, and neither README.md nor NOTES.md says that they will be:
+  - GeoJSON over 1 GiB, such as 85,000 tracts with 520 corners each.
+  - A feature whose id is null, though no row could name it. That's akin to bug 2 of the review above.
+  - Two unread columns such as `NAME` and `name`, as a join may leave. The message doesn't say which.
+  - A last row of nothing but commas, as a spreadsheet may leave.

@@ -142,3 +142,25 @@ test "an enclave that's two margins from the rest is found, however quiet the re
 
   expect study.findings.labels[9 * 20 + 15] == if is_hot { :hot } else { :cold }
 }
+
+type Percent = Int where 1 <= it <= 99
+type Hundreds = Int where 1 <= it <= 80
+
+test "lone tracts at any other rate make no area of an even map, whatever the tracts' sizes" (
+  usual: Percent,
+  lone_tenths: [Tenths; 9],
+  sizes: [Hundreds; 3],
+  margins: [u8; 3],
+  seed: u8,
+) {
+  set_time_limit(120s)
+  var rng = random.new(seed)
+  study = study_city_of(18, (x, y) => {
+    population = 100 * sizes[x / 6] + rng.below(100)
+    is_lone = x % 6 == 3 and y % 6 == 3
+    percent = if is_lone { 10 * lone_tenths[x / 6 + 3 * (y / 6)] } else { usual }
+    known((population * percent + 50) / 100, population, F64(margins[x / 6]))
+  })
+
+  expect study.areas == []
+}

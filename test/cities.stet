@@ -7,7 +7,7 @@ import ../src/moran { Method }
 import ../src/study { Plan, Study }
 import ../src/tracts { Estimate, Tract }
 
-const side = 30
+pub const side = 30
 const sigma = 0.35  // of the logarithms of the true rates
 
 const plan = Plan {
@@ -103,20 +103,36 @@ fn finds_district(names: Map<Text, Text>, tracts: [Tract], studied: Study, metho
   comparing.run(names, tracts, studied, method).any(each => each.finding is :higher | :lower)
 }
 
-// A large district's shuffles are slow, so the caller says how many to deal for districts.
-pub fn City.false_alarms(self, maps: Int, district_shuffles: Int) -> FalseAlarms {
-  method = Method { ..plan.method, shuffles: district_shuffles }
-  squares = by_tract(at => square(at))
-  sides = by_tract<Text>(at => if at % side < @west_columns { "west" } else { "east" })
-  blocks = by_tract(at => "{at % side / 5}, {at / side / 5}")
-  reported = parallel.filled_by(maps, map => {
-    var rng = random.stream(Int(self), map)
-    tracts = List.filled_by(side * side, at => Tract {
-      id: "{at}",
-      values: :known(@draw_estimate(at % side < @west_columns, edit rng)),
-    })
+fn tracts_of(estimates: [Estimate]) -> List<Tract> {
+  List.filled_by(estimates.size, at => Tract { id: "{at}", values: :known(estimates[at]) })
+}
 
-    studied = study.run(tracts, squares, plan)
+// The estimates go along each row in turn, from the southwest.
+pub fn study_of(estimates: [Estimate]) -> Study {
+  study.run(tracts_of(estimates), by_tract(at => square(at)), plan)
+}
+
+pub fn City.false_alarms(self, maps: Int, district_shuffles: Int) -> FalseAlarms {
+  count_false_alarms(@name, @west_columns, maps, district_shuffles, map => {
+    var rng = random.stream(Int(self), map)
+    List.filled_by(side * side, at => @draw_estimate(at % side < @west_columns, edit rng))
+  })
+}
+
+// A large district's shuffles are slow, so the caller says how many to deal for districts.
+pub fn count_false_alarms(
+  name: Str,
+  west_columns: Int,
+  maps: Int,
+  district_shuffles: Int,
+  draw_map: fn(Int) -> List<Estimate>,
+) -> FalseAlarms {
+  method = Method { ..plan.method, shuffles: district_shuffles }
+  sides = by_tract<Text>(at => if at % side < west_columns { "west" } else { "east" })
+  blocks = by_tract(at => "{at % side / 5}, {at / side / 5}")
+  drawn = List.filled_by(maps, draw_map)
+  reported = parallel.map(drawn, estimates => {
+    (tracts, studied) = (tracts_of(estimates), study_of(estimates))
     Reported {
       area_tracts: studied.areas.flat_map(area => area.tracts),
       has_side: finds_district(sides, tracts, studied, method),
@@ -126,13 +142,13 @@ pub fn City.false_alarms(self, maps: Int, district_shuffles: Int) -> FalseAlarms
 
   found = FalseAlarms {
     anywhere: reported.count(map => not map.area_tracts.is_empty()),
-    in_west: reported.count(map => map.area_tracts.any(at => at % side < @west_columns)),
+    in_west: reported.count(map => map.area_tracts.any(at => at % side < west_columns)),
     of_sides: reported.count(map => map.has_side),
     of_blocks: reported.count(map => map.has_block),
   }
 
   Console.print(
-    "{@name}: of {maps} maps, {found.anywhere} have an area, {found.in_west} in the west. A side stands out in {found.of_sides}, and a block in {found.of_blocks}"
+    "{name}: of {maps} maps, {found.anywhere} have an area, {found.in_west} in the west. A side stands out in {found.of_sides}, and a block in {found.of_blocks}"
   )
   found
 }

@@ -1,0 +1,30 @@
+// Fails if a few extreme tracts make areas in more than 5% of maps with no pattern, or if real
+// areas among them are missed. slow/ counts the false alarms on more maps.
+import ./extreme_cities { Block, ExtremeCity }
+
+const maps = 200
+const maps_with_block = 50
+
+// In the west of three cities, patches of zeros often come by chance. README.md has the figures.
+table least_percent_found(city: ExtremeCity, block: Block) -> Int {
+  :tiny_tracts            | :cold_in_west => 0
+  :thin_survey or :survey | :cold_in_west => 70
+  _                       | _             => 95
+}
+
+fn main() -> u8 {
+  tried: List<ExtremeCity> = [:thin_survey, :survey, :full_count, :tiny_tracts]
+  var failures = 0
+  for city in tried {
+    failures += [false, true].count(counts_everyone_else => {
+      city.false_alarms(counts_everyone_else, maps, district_shuffles: 1).anywhere > maps / 20
+    })
+
+    failures += Block.all.count(block => {
+      100 * city.times_found(block, maps_with_block)
+        < least_percent_found(city, block) * maps_with_block
+    })
+  }
+
+  if failures == 0 { 0 } else { 1 }
+}

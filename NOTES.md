@@ -25,10 +25,15 @@
 13. With `--count`, the answer is that of a table with the totals and their margins already worked
     out. A total or a margin that has a suppressed part is itself suppressed.
 14. The order in which `--count` names its columns doesn't change the answer.
+15. A few extreme tracts don't make areas out of a map with no pattern.
 
 ## Other rules
-- Tracts are shuffled over the whole map, and not only among those of like precision, and surroundings
-  needn't beat their own margins. Either change would cut false alarms, but would hide real areas.
+- Tracts are shuffled over the whole map, and not only among those of like precision. Unless extreme
+  tracts dominate the map, surroundings needn't beat their own margins. Either change would cut false
+  alarms, but would hide real areas.
+- A tract is extreme if it's over 5 standard deviations from the ordinary tracts, which are at least
+  four fifths of the map. Extreme tracts dominate if they have over half of the sum of the squares of
+  those distances. Redraws keep the real map's ordinary rate and variances.
 - The Bureau's formulas are followed even where the margins cancel, so that a reporter can cite them.
 - A count above its population is refused, since a rate is taken to be a share.
 - A tract that's suppressed or has no people takes no part. It isn't in the overall rate or the

@@ -1,11 +1,12 @@
 // Counts false alarms in every made-up city, which takes a few minutes. Run it after a change to
 // the statistics: stet build slow/false_alarms.stet -o tmp/false_alarms && tmp/false_alarms
 import ../test/cities { City }
+import ../test/extreme_cities { ExtremeCity }
 
 const maps = 2000
 
 fn main() -> u8 {
-  failures = City.all.count(city => {
+  var failures = City.all.count(city => {
     found = city.false_alarms(maps, district_shuffles: 9_999)
 
     // The cities that are named here miss the 5%, as README.md says. Don't loosen their limits.
@@ -28,6 +29,13 @@ fn main() -> u8 {
       or found.of_sides > maps * percent_of_sides / 100
       or found.of_blocks > maps * percent_of_blocks / 100
   })
+
+  for city in ExtremeCity.all {
+    failures += [false, true].count(counts_everyone_else => {
+      found = city.false_alarms(counts_everyone_else, maps, district_shuffles: 9_999)
+      found.anywhere > maps / 20
+    })
+  }
 
   if failures == 0 { 0 } else { 1 }
 }

@@ -2,6 +2,7 @@
 import math
 import random
 import ./correction { Chances, Level }
+import ./extremes { Ordinary }
 import ./neighbors { Neighbors }
 import ./shuffling { Shuffles, Tally }
 import ./ties
@@ -21,8 +22,15 @@ pub data Findings { locals: List<Local?>, labels: List<Label> }
 pub fn Method.outcomes(self) -> Chances { @shuffles + 1 }
 
 // With a tract's own score held still, its Moran's I depends only on the sum of its neighbors'. So
-// the shuffles compare those sums. The rates only say which tracts are tied.
-pub fn test_map(neighbors: Neighbors, rates: [F64], scores: [Int], method: Method) -> Findings {
+// the shuffles compare those sums. The rates only raise the tallies: where tracts are tied, and
+// where noise would explain how they differ from `ordinary`, if the map has extreme tracts.
+pub fn test_map(
+  neighbors: Neighbors,
+  rates: [F64],
+  scores: [Int],
+  ordinary: Ordinary?,
+  method: Method,
+) -> Findings {
   require rates.size == neighbors.lists.size, scores.size == neighbors.lists.size
 
   claim result.labels.size == scores.size and result.locals.size == scores.size
@@ -61,9 +69,10 @@ pub fn test_map(neighbors: Neighbors, rates: [F64], scores: [Int], method: Metho
   var rng = random.stream(method.seed, 0)
   tallies = shuffling.tally(neighbors, scores, method.shuffles, edit rng)
   tied = ties.tally(neighbors, rates, method.shuffles)
+  by_noise = extremes.tally(ordinary, neighbors, rates, method.shuffles)
   locals: List<Local?> = List.filled_by(scores.size, tract => {
     if neighbors.lists[tract].is_empty() { return none }
-    tally = tallies[tract].at_least(tied[tract])
+    tally = tallies[tract].at_least(tied[tract]).at_least(by_noise[tract])
     Local {
       score: scores[tract],
       neighbor_sum: sums[tract],

@@ -3,6 +3,7 @@
 import parallel
 import random
 import ./areas { Area }
+import ./extremes { Ordinary }
 import ./moran { Label, Method }
 import ./neighbors { Neighbors }
 import ./steadying { Rate }
@@ -19,6 +20,7 @@ const parallel_parts = 32
 pub fn count_survivals(
   areas: [Area],
   rates: [Rate],
+  ordinary: Ordinary?,
   neighbors: Neighbors,
   method: Method,
   redraws: Redraws,
@@ -34,7 +36,8 @@ pub fn count_survivals(
       var rng = random.stream(method.seed, index + 1)
       redrawn = rates.map(rate => redraw(rate, edit rng))
       scores = steadying.steady(redrawn, neighbors).scores
-      findings = moran.test_map(neighbors, redrawn.map(rate => rate.value), scores, method)
+      findings =
+        moran.test_map(neighbors, redrawn.map(rate => rate.value), scores, ordinary, method)
       survival.record(areas, findings.labels)
     },
     (edit survival, take other) => survival.merge(other),

@@ -18,7 +18,7 @@ fn western_area() -> Area {
 // Returns how many of 40 redraws the western area survives.
 fn survivals_with(standard_error: F64) -> Int {
   method = Method { shuffles: 1999, level: 500, seed: 1 }
-  count_survivals([western_area()], high_west(standard_error), grid(9), method, 40).by_area[0]
+  count_survivals([western_area()], high_west(standard_error), none, grid(9), method, 40).by_area[0]
 }
 
 test "the survivals are those of one redraw after another, each with its own numbers" {
@@ -29,10 +29,10 @@ test "the survivals are those of one redraw after another, each with its own num
     var rng = random.stream(method.seed, index + 1)
     moved = rates.map(rate => redraw(rate, edit rng))
     scores = steadying.steady(moved, neighbors).scores
-    moran.test_map(neighbors, moved.map(rate => rate.value), scores, method).labels
+    moran.test_map(neighbors, moved.map(rate => rate.value), scores, none, method).labels
   })
 
-  expect count_survivals([area], rates, neighbors, method, redraws) == Survival {
+  expect count_survivals([area], rates, none, neighbors, method, redraws) == Survival {
     by_area: [redrawn.count(labels => area.tracts.count(tract => labels[tract] == :hot) >= 8)],
     by_tract: List.filled_by(81, tract => {
       redrawn.count(labels => area.tracts.has(tract) and labels[tract] == :hot)

@@ -65,6 +65,7 @@ pub fn sample_study() -> Study {
       rates: all.map(tract => tract.steadied),
       scores: all.map(tract => tract.score),
     },
+    ordinary: none,
     findings: Findings { locals, labels: all.map(tract => tract.label) },
     areas: [
       Area { label: :cold, tracts: [0] },

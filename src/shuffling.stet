@@ -74,6 +74,10 @@ pub fn Tally.at_least(self, least: Tally) -> Tally {
   Tally { as_high: max(@as_high, least.as_high), as_low: max(@as_low, least.as_low) }
 }
 
+pub fn Tally.at_most(self, most: Tally) -> Tally {
+  Tally { as_high: min(@as_high, most.as_high), as_low: min(@as_low, most.as_low) }
+}
+
 fn group_by_degree(degrees: [Size], sums: [Int]) -> List<Group> {
   var by_degree = Map<Size, List<Size>>()
   for tract, degree in degrees { by_degree.get_or_insert(degree, []).push(tract) }

@@ -31,6 +31,10 @@ pub fn rates_of(estimates: [Estimate]) -> List<Rate> {
 
   overall = F64(estimates.sum(estimate => estimate.count))
     / F64(estimates.sum(estimate => estimate.population))
+  rates_around(overall, estimates)
+}
+
+pub fn rates_around(overall: F64, estimates: [Estimate]) -> List<Rate> {
   typical_variances = margins.variances_at(overall, estimates)
   List.filled_by(estimates.size, at => Rate {
     value: F64(estimates[at].count) / F64(estimates[at].population),
@@ -41,7 +45,7 @@ pub fn rates_of(estimates: [Estimate]) -> List<Rate> {
 }
 
 // Noise comes from the survey, and from the luck of who happens to live in a small tract.
-fn Rate.noise_variance(self, overall: F64, from_survey: F64) -> F64 {
+pub fn Rate.noise_variance(self, overall: F64, from_survey: F64) -> F64 {
   overall * (1.0 - overall) / @population + from_survey
 }
 
@@ -86,7 +90,7 @@ pub fn steady(rates: [Rate], neighbors: Neighbors) -> Steadied {
 
 // Estimates how much the tracts really differ. Each is weighted by its precision, so that one with
 // a huge margin can't hide the differences among the rest.
-fn variance_beyond_noise(rates: [Rate], overall: F64, from_survey: fn(Rate) -> F64) -> F64 {
+pub fn variance_beyond_noise(rates: [Rate], overall: F64, from_survey: fn(Rate) -> F64) -> F64 {
   if overall <= 0.0 or overall >= 1.0 { return 0.0 }
 
   var excess = 0.0, total_weight = 0.0

@@ -1,6 +1,7 @@
 // The whole check, from the table and the boundaries to the areas and their survival.
 import ./areas { Area }
 import ./boundaries { Boundary }
+import ./extremes { Ordinary }
 import ./input { BadInput }
 import ./moran { Findings, Method }
 import ./neighbors { Neighbors }
@@ -22,6 +23,7 @@ pub data Study {
   neighbors: Neighbors,
   rates: List<Rate>,
   steadied: Steadied,
+  ordinary: Ordinary?,  // This is none unless a few extreme tracts dominate the map.
   findings: Findings,
   areas: List<Area>,
   survival: Survival,
@@ -74,6 +76,7 @@ pub fn run(tracts: [Tract], boundaries_by_id: Map<Text, Boundary>, plan: Plan) -
         result.neighbors,
         result.rates.map(rate => rate.value),
         result.steadied.scores,
+        result.ordinary,
         plan.method,
       )
   }
@@ -115,11 +118,14 @@ pub fn run(tracts: [Tract], boundaries_by_id: Map<Text, Boundary>, plan: Plan) -
 
   boundaries = boundaries_of(members, boundaries_by_id)
   neighbors = touching.find_neighbors(boundaries, plan.snap)
-  rates = steadying.rates_of(members.map(member => member.estimate))
+  estimates = members.map(member => member.estimate)
+  rates = steadying.rates_of(estimates)
   steadied = steadying.steady(rates, neighbors)
-  findings = moran.test_map(neighbors, rates.map(rate => rate.value), steadied.scores, plan.method)
+  ordinary = extremes.find_ordinary(estimates, steadied.scores)
+  findings =
+    moran.test_map(neighbors, rates.map(rate => rate.value), steadied.scores, ordinary, plan.method)
   found = areas.find_areas(neighbors, findings.labels)
-  survival = redrawing.count_survivals(found, rates, neighbors, plan.method, plan.redraws)
+  survival = redrawing.count_survivals(found, rates, ordinary, neighbors, plan.method, plan.redraws)
   suppressed_boundaries = tracts.filter_map(tract => {
     if tract.values == :suppressed { boundaries_by_id.get(tract.id) } else { none }
   })
@@ -131,6 +137,7 @@ pub fn run(tracts: [Tract], boundaries_by_id: Map<Text, Boundary>, plan: Plan) -
     neighbors,
     rates,
     steadied,
+    ordinary,
     findings,
     areas: found,
     survival,

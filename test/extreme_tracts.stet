@@ -5,11 +5,11 @@ import ./extreme_cities { Block, ExtremeCity }
 const maps = 200
 const maps_with_block = 50
 
-// In the west of three cities, patches of zeros often come by chance. README.md has the figures.
+// Three in four of the tiny tracts are zero anyway, so a block of zeros there is no sign of
+// anything.
 table least_percent_found(city: ExtremeCity, block: Block) -> Int {
-  :tiny_tracts            | :cold_in_west => 0
-  :thin_survey or :survey | :cold_in_west => 70
-  _                       | _             => 95
+  :tiny_tracts | :cold_in_west => 0
+  _            | _             => 95
 }
 
 fn main() -> u8 {

@@ -1,0 +1,142 @@
+// Keeps a few extreme tracts from making areas among the others.
+//
+// They swell the map's variance until the scores no longer allow for noise, and they move the
+// overall rate, so that equal rates score by their tracts' sizes. Either way, a part of the map
+// with small or large tracts beats the shuffles. So on such a map, ordinary tracts also have to
+// differ from their own common rate by more than noise would explain.
+import math
+import ./neighbors { Neighbors }
+import ./shuffling { Shuffles, Tally }
+import ./steadying
+import ./tracts { Estimate }
+
+// A tract is extreme if it's more than this many standard deviations from the ordinary rate.
+const farthest_ordinary = 5.0
+
+// Real differences may add this share to a tract's noise, and the shuffles judge the rest of them.
+// It was chosen by simulation: with less, small tracts seem cold where the two are about equal, and
+// with more, real cold areas are missed.
+const most_added_to_noise = 0.5
+
+// What the map is like without its extreme tracts. `noises` has each tract's variance at `rate`.
+pub type Ordinary { rate: F64, real_variance: F64, noises: List<F64> }
+
+// Returns none unless the map has extreme tracts, and they account for most of its variation.
+pub fn find_ordinary(estimates: [Estimate], scores: [Int]) -> Ordinary? {
+  require not estimates.is_empty(), estimates.size == scores.size
+
+  // This works outward from the middle, since extreme tracts hide in a variance that includes them.
+  var is_ordinary = middle_four_fifths(scores)
+  loop {
+    ordinary = Ordinary.of(estimates, is_ordinary)
+    distances = List.filled_by(estimates.size, at => {
+      ordinary.distance(at, F64(estimates[at].count) / F64(estimates[at].population))
+    })
+
+    grown = List.filled_by(distances.size, at => is_ordinary[at] or not is_extreme(distances[at]))
+    if grown == is_ordinary {
+      return if is_dominated(distances) { ordinary } else { none }
+    }
+
+    is_ordinary = grown
+  }
+}
+
+// Says which scores are among the four fifths that are nearest the median, or tie with those.
+fn middle_four_fifths(scores: [Int]) -> List<Bool> {
+  median = scores.sorted()[scores.size / 2]
+  gaps = scores.map(score => (score - median).abs())
+  widest = gaps.sorted()[gaps.size * 4 / 5]
+  gaps.map(gap => gap <= widest)
+}
+
+fn Ordinary.of(estimates: [Estimate], is_ordinary: [Bool]) -> Ordinary {
+  tracts = List.filled_by(estimates.size, at => at).filter(at => is_ordinary[at])
+
+  // Half a person is added to each side, so that there's some noise even at 0% and 100%.
+  rate = (F64(tracts.sum(at => estimates[at].count)) + 0.5)
+    / (F64(tracts.sum(at => estimates[at].population)) + 1.0)
+  rates = steadying.rates_around(rate, estimates)
+  beyond_noise = steadying.variance_beyond_noise(
+    tracts.map(at => rates[at]),
+    rate,
+    each => each.typical_variance,
+  )
+  Ordinary {
+    rate,
+    real_variance: max(beyond_noise, 0.0),
+    noises: rates.map(each => each.noise_variance(rate, each.typical_variance)),
+  }
+}
+
+// Returns how many standard deviations this tract would be from the ordinary rate, at `rate`.
+fn Ordinary.distance(self, tract: Size, rate: F64) -> F64 {
+  (rate - @rate).abs() / (@real_variance + @noises[tract]).sqrt()
+}
+
+fn is_extreme(distance: F64) -> Bool { distance > farthest_ordinary }
+
+// Noise alone puts some rare counts far out. Those don't distort the scores.
+fn is_dominated(distances: [F64]) -> Bool {
+  math.sum_of(distances.filter(distance => is_extreme(distance)), distance => distance.powi(2))
+    > math.sum_of(distances, distance => distance.powi(2)) / 2.0
+}
+
+// Each tract's difference from the ordinary rate, in standard errors, or none if it's extreme.
+type Deviations { by_tract: List<F64?> }
+
+fn Ordinary.deviations(self, rates: [F64]) -> Deviations {
+  by_tract: List<F64?> = List.filled_by(rates.size, tract => {
+    if is_extreme(@distance(tract, rates[tract])) { return none }
+    noise = @noises[tract]
+    (rates[tract] - @rate) / (noise + min(@real_variance, most_added_to_noise * noise)).sqrt()
+  })
+
+  Deviations { by_tract }
+}
+
+// Returns how many of the shuffles noise alone would put as high as these tracts, and how many as
+// low, leaving out any that are extreme.
+fn Deviations.tally_by_noise(self, tracts: [Size], shuffles: Shuffles) -> Tally {
+  var sum = 0.0, count = 0
+  for tract in tracts {
+    sum += @by_tract[tract] else continue
+    count += 1
+  }
+
+  if count == 0 { return Tally { as_high: shuffles, as_low: shuffles } }
+
+  as_high = (sum / (2.0 * F64(count)).sqrt()).erfc() / 2.0
+  Tally { as_high: share_of(shuffles, as_high), as_low: share_of(shuffles, 1.0 - as_high) }
+}
+
+fn share_of(shuffles: Shuffles, chance: F64) -> Int {
+  (chance * F64(shuffles)).to_int() else panic("a chance is from 0 to 1")
+}
+
+// Returns the least that these tracts' tally may be. Extreme tracts that come together are left to
+// the shuffles, but a lone one is no evidence.
+fn Deviations.least_tally(self, tracts: [Size], shuffles: Shuffles) -> Tally {
+  if tracts.count(tract => @by_tract[tract] is none) >= 2 { return Tally {} }
+  @tally_by_noise(tracts, shuffles)
+}
+
+// Returns, for each tract, the least that its tally may be. Noise can be beaten by its neighbors,
+// or by all the tracts within two steps, since a real area of small tracts may take that many.
+pub fn tally(
+  ordinary: Ordinary?,
+  neighbors: Neighbors,
+  rates: [F64],
+  shuffles: Shuffles,
+) -> List<Tally> {
+  require rates.size == neighbors.lists.size
+
+  deviations = ordinary?.deviations(rates) else return List.filled(rates.size, Tally {})
+  var tallies = List<Tally>()
+  neighbors.each_within_two_steps((tract, nearby) => {
+    wider = deviations.tally_by_noise(nearby, shuffles)
+    tallies.push(deviations.least_tally(neighbors.lists[tract], shuffles).at_most(wider))
+  })
+
+  tallies
+}

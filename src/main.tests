@@ -1173,3 +1173,18 @@ test "a real area is found beside lone high tracts, and no false one" with scena
     },
   )
 }
+
+test "lone high tracts don't make a district of larger tracts lower" with scenarios {
+  with_city(
+    side_header,
+    12,
+    12,
+    (
+      x,
+      y,
+    ) => "{uneven_cells(x, y, percent_with_lone_highs(x, y))},12,0,{if x >= 10 { "shore" } else { "" }}",
+    () => {
+      expect run_command("{side_rows} --shuffles 999").stdout.contains("shore,unclear,24,")
+    },
+  )
+}

@@ -1,5 +1,6 @@
-// Fails if a few extreme tracts make areas in more than 5% of maps with no pattern, or if real
-// areas among them are missed. slow/ counts the false alarms on more maps.
+// Fails if a few extreme tracts make areas in more than 5% of maps with no pattern, or districts
+// in more than 8%, or if real areas among them are missed. slow/ tries more maps, with closer
+// limits.
 import ./extreme_cities { Block, ExtremeCity }
 
 const maps = 200
@@ -17,7 +18,8 @@ fn main() -> u8 {
   var failures = 0
   for city in tried {
     failures += [false, true].count(counts_everyone_else => {
-      city.false_alarms(counts_everyone_else, maps, district_shuffles: 1).anywhere > maps / 20
+      found = city.false_alarms(counts_everyone_else, maps, district_shuffles: 1_999)
+      found.anywhere > maps / 20 or max(found.of_sides, found.of_blocks) > maps * 8 / 100
     })
 
     failures += Block.all.count(block => {

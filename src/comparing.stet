@@ -2,6 +2,7 @@
 import ./correction { Chances }
 import ./district_shuffles { Group }
 import ./districts { District }
+import ./extremes { Ordinary }
 import ./margins
 import ./moran { Method }
 import ./study { Study }
@@ -50,7 +51,7 @@ pub fn run(
   }
 
   named = districts.gather(names, tracts, study.members)
-  compare(named, study.rates.map(rate => rate.value), study.steadied.scores, method)
+  compare(named, study.rates.map(rate => rate.value), study.steadied.scores, study.ordinary, method)
 }
 
 // Says that a higher district's rate is above the rest's, and a lower one's below it.
@@ -90,16 +91,25 @@ spec fn is_corrected(own: PValue?, all: [PValue?], method: Method) -> Bool {
   }
 }
 
-fn compare(named: [District], rates: [F64], scores: [Int], method: Method) -> List<Comparison> {
+fn compare(
+  named: [District],
+  rates: [F64],
+  scores: [Int],
+  ordinary: Ordinary?,
+  method: Method,
+) -> List<Comparison> {
   claim every each in result {
     if each.finding is :higher | :lower {
       is_corrected(each.p_value, result.map(other => other.p_value), method)
     }
   } by {
-    prove identical(result.map(other => other.p_value), p_values_of(named, rates, scores, method))
+    prove identical(
+      result.map(other => other.p_value),
+      p_values_of(named, rates, scores, ordinary, method),
+    )
   }
 
-  p_values = p_values_of(named, rates, scores, method)
+  p_values = p_values_of(named, rates, scores, ordinary, method)
   passed = correct(p_values, method)
   List.filled_by(named.size, at => Comparison {
     district: named[at],
@@ -108,13 +118,26 @@ fn compare(named: [District], rates: [F64], scores: [Int], method: Method) -> Li
   })
 }
 
-fn p_values_of(named: [District], rates: [F64], scores: [Int], method: Method) -> List<PValue?> {
+fn p_values_of(
+  named: [District],
+  rates: [F64],
+  scores: [Int],
+  ordinary: Ordinary?,
+  method: Method,
+) -> List<PValue?> {
   groups = named.filter(district => district.can_be_tested()).map(district => Group {
     tracts: district.members,
     tail: if district.lead() > 0 { :high } else { :low },
   })
 
-  tallies = district_shuffles.tally(groups, rates, scores, method)
+  var tallies = district_shuffles.tally(groups, rates, scores, method)
+  if ordinary?.deviations(rates) is some(deviations) {
+    for at, group in groups {
+      least = deviations.least_for_district(group.tracts, method.shuffles)
+      tallies[at] = max(tallies[at], if group.tail == :high { least.as_high } else { least.as_low })
+    }
+  }
+
   var p_values = List<PValue?>.filled(named.size, none), tested = 0
   for at, district in named {
     if not district.can_be_tested() { continue }

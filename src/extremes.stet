@@ -1,4 +1,4 @@
-// Keeps a few extreme tracts from making areas among the others.
+// Keeps a few extreme tracts from making areas or districts of the others stand out.
 //
 // They swell the map's variance until the scores no longer allow for noise, and they move the
 // overall rate, so that equal rates score by their tracts' sizes. Either way, a part of the map
@@ -83,16 +83,16 @@ fn is_dominated(distances: [F64]) -> Bool {
 }
 
 // Each tract's difference from the ordinary rate, in standard errors, or none if it's extreme.
-type Deviations { by_tract: List<F64?> }
+pub type Deviations { by_tract: List<F64?>, ordinary_tracts: Size }
 
-fn Ordinary.deviations(self, rates: [F64]) -> Deviations {
+pub fn Ordinary.deviations(self, rates: [F64]) -> Deviations {
   by_tract: List<F64?> = List.filled_by(rates.size, tract => {
     if is_extreme(@distance(tract, rates[tract])) { return none }
     noise = @noises[tract]
     (rates[tract] - @rate) / (noise + min(@real_variance, most_added_to_noise * noise)).sqrt()
   })
 
-  Deviations { by_tract }
+  Deviations { by_tract, ordinary_tracts: by_tract.count(deviation => deviation is not none) }
 }
 
 // Returns how many of the shuffles noise alone would put as high as these tracts, and how many as
@@ -114,15 +114,7 @@ fn share_of(shuffles: Shuffles, chance: F64) -> Int {
   (chance * F64(shuffles)).to_int() else panic("a chance is from 0 to 1")
 }
 
-// Returns the least that these tracts' tally may be. Extreme tracts that come together are left to
-// the shuffles, but a lone one is no evidence.
-fn Deviations.least_tally(self, tracts: [Size], shuffles: Shuffles) -> Tally {
-  if tracts.count(tract => @by_tract[tract] is none) >= 2 { return Tally {} }
-  @tally_by_noise(tracts, shuffles)
-}
-
-// Returns, for each tract, the least that its tally may be. Noise can be beaten by its neighbors,
-// or by all the tracts within two steps, since a real area of small tracts may take that many.
+// Returns, for each tract, the least that its tally may be.
 pub fn tally(
   ordinary: Ordinary?,
   neighbors: Neighbors,
@@ -134,9 +126,34 @@ pub fn tally(
   deviations = ordinary?.deviations(rates) else return List.filled(rates.size, Tally {})
   var tallies = List<Tally>()
   neighbors.each_within_two_steps((tract, nearby) => {
-    wider = deviations.tally_by_noise(nearby, shuffles)
-    tallies.push(deviations.least_tally(neighbors.lists[tract], shuffles).at_most(wider))
+    tallies.push(deviations.least_for_surroundings(neighbors.lists[tract], nearby, shuffles))
   })
 
   tallies
+}
+
+// Noise can be beaten by the neighbors, or by all who are nearby, since a real area of small tracts
+// may take that many. Extreme neighbors are left to the shuffles, but a lone one is no evidence.
+fn Deviations.least_for_surroundings(
+  self,
+  neighbors: [Size],
+  nearby: [Size],
+  shuffles: Shuffles,
+) -> Tally {
+  if neighbors.count(tract => @by_tract[tract] is none) >= 2 { return Tally {} }
+  @tally_by_noise(neighbors, shuffles).at_most(@tally_by_noise(nearby, shuffles))
+}
+
+// Returns the least that a district's tally may be. One with no extreme tract has to beat noise,
+// unless it's so large that few shuffles would deal it none.
+pub fn Deviations.least_for_district(self, tracts: [Size], shuffles: Shuffles) -> Tally {
+  if tracts.any(tract => @by_tract[tract] is none) { return Tally {} }
+
+  var chance = 1.0
+  for dealt in 0..tracts.size {
+    chance *= F64(@ordinary_tracts - dealt) / F64(@by_tract.size - dealt)
+  }
+
+  with_none = share_of(shuffles, chance)
+  @tally_by_noise(tracts, shuffles).at_most(Tally { as_high: with_none, as_low: with_none })
 }

@@ -54,3 +54,14 @@ test "one extreme neighbor is left out, and two are left to the shuffles" {
   expect middle_tally([-1.0, 30.0, 0.0, 2.0, -1.0]).as_high == 227
   expect middle_tally([0.0, 30.0, 0.0, 30.0, 0.0]) == Tally {}
 }
+
+test "a district with no extreme tract has to beat noise, or be unlikely to have none" {
+  ordinary = Ordinary { rate: 0.5, real_variance: 0.0, noises: List.filled(8, 1e-4) }
+  deviations = ordinary.deviations([0.49, 0.49, 0.5, 0.5, 0.5, 0.5, 0.9, 0.9])
+  expect deviations.least_for_district([0, 1], 1000) == Tally { as_high: 535, as_low: 78 }
+
+  // Only 1 in 28 hands of six has neither extreme tract.
+  expect deviations.least_for_district([0, 1, 2, 3, 4, 5], 1000)
+    == Tally { as_high: 35, as_low: 35 }
+  expect deviations.least_for_district([2, 6], 1000) == Tally {}
+}

@@ -4,6 +4,8 @@
 - Should a tract be studied if only some of its `--count` columns are suppressed? The ticket asks for
   "the total of the numbers in those columns", and a spreadsheet's SUM skips blanks and marks. That
   would read them as zero, against rules 3 and 12, so today the whole tract is suppressed.
+- Is it right that extreme tracts raise districts' p-values too? The ticket on false areas names only
+  areas, but the same fault gave a false district in up to 36% of its maps, so today they do.
 
 ## Rules that must always hold
 1. If one tract is another's neighbor, the other is its neighbor too.

@@ -109,6 +109,9 @@ to tell two tracts apart still joins them,** as do CSV corners with the same id.
    would have been at the overall rate. Otherwise a count that's low by luck would look precise.
 3. Each tract's local Moran statistic is compared, in both directions, with 99,999 shuffled maps.
    Equal rates count as a tie, so a district of zeros isn't cold if most of the map is zero too.
+   If a few extreme tracts account for most of the map's variation, a p-value is also at least the
+   chance that noise would put the other neighbors so far from the ordinary tracts' rate, or all those
+   within two steps if that's less likely. With two or more extreme neighbors, the shuffles decide.
 4. The p-values are corrected to a false discovery rate of 5% (Benjamini and Hochberg). So on average,
    up to about 1 in 20 of the tracts that pass may still be chance.
 5. Hot tracts that touch form an area, as do cold ones. Steps 2 to 4 are repeated on 200 redraws.
@@ -116,6 +119,8 @@ to tell two tracts apart still joins them,** as do CSV corners with the same id.
    dealt from the whole map, and the other compares its gap from the rest with their two margins, which
    are worked out as an area's is. Districts are corrected apart from the tracts, and aren't redrawn.
    If noise would explain all of the tracts' differences, every score is zero and none stands out.
+   Where extreme tracts dominate, a district with none has to differ from the ordinary rate by more
+   than noise too, unless it's so large that having none is itself unlikely.
 
 ## What's proved, and what's tested
 These rules are proved for every input, of any run that gives an answer. The proofs start from the
@@ -135,7 +140,7 @@ printing the report or `--csv` are only tested.
   overall rate, and negative only if it's below. The overall rate and a score's size are only tested.
 - Every tract in an area has passed the correction, for the number of tracts that have neighbors. Its
   p-value is twice the share of maps, shuffled or real, with surroundings as high or as low, whichever
-  is rarer. Counting those maps, and their ties, is only tested.
+  is rarer. Counting those maps, and raising the count for ties or extreme tracts, is only tested.
 - The correction turns away no tract that it could pass. One that passes is hot if its score is positive
   and its surroundings are high, both against the overall rate and against the shuffles. Cold is the
   reverse. Where those two disagree, a tract is neither, however small its p-value.
@@ -171,8 +176,27 @@ are five times the rest's. So **doubt a small cold area when the thing counted i
 differ greatly in size or in their margins**. The ordinary tests try six of the cities, and
 slow/false_alarms.stet tries them all.
 
-Districts are measured on the same 2,000 maps of each city, with 9,999 shuffles. A false alarm is a map
-with any district that's higher or lower:
+Six more cities have scattered tracts far above the rest, and 4,000 to 7,000 people in a tract except
+in the west (test/extreme_cities.stet). These are the shares of 2,000 maps with a false area, or with a
+false district as described below. They're the same when everyone else is counted instead.
+
+| True rates                    | Western tracts | Count   | An area | A side | A block |
+|-------------------------------|----------------|---------|---------|--------|---------|
+| 1%, but 30% in 3 of 100       | 1,500 to 3,000 | 1 in 30 |    0.8% |   5.4% |    4.8% |
+| the same                      | 800 to 1,600   | 1 in 15 |    0.4% |   4.7% |    2.9% |
+| the same                      | 800 to 1,600   | full    |    0.2% |   5.1% |    2.4% |
+| 0.2%, but 10% in 2 of 100     | 100 to 200     | full    |    0.3% |   5.0% |    2.1% |
+| about 1%, but 30% in 3 of 100 | 800 to 1,600   | full    |    0.7% |   5.3% |    4.2% |
+| 1%, but 30% in 25 of 100      | 800 to 1,600   | full    |    8.5% |   5.6% |    5.0% |
+
+The last one misses the aim, since no more than about a fifth of a map's tracts can count as extreme.
+So **doubt an area of small tracts if about a quarter of the map is far from the rest.** In the first
+four, a real 5 × 5 block at the high rate, or at 0%, is found in at least 95% of maps. The exception is
+0% among the tracts of 100 to 200 people, most of which are zero anyway. On such maps, a fainter area
+among noisy tracts is usually missed too, since chance makes as many.
+
+Districts are measured on the same 2,000 maps of each of the first thirteen cities, with 9,999 shuffles.
+A false alarm is a map with any district that's higher or lower:
 
 | Districts                     | In ten kinds of city | In the other three  |
 |-------------------------------|----------------------|---------------------|

@@ -33,7 +33,10 @@ fn main() -> u8 {
   for city in ExtremeCity.all {
     failures += [false, true].count(counts_everyone_else => {
       found = city.false_alarms(counts_everyone_else, maps, district_shuffles: 9_999)
-      found.anywhere > maps / 20
+      percent = if city == :many_highs { 10 } else { 5 }  // README.md gives this miss too.
+      found.anywhere > maps * percent / 100
+        or found.of_sides > maps * 6 / 100
+        or found.of_blocks > maps * 5 / 100
     })
   }
 

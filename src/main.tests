@@ -1188,3 +1188,66 @@ test "lone high tracts don't make a district of larger tracts lower" with scenar
     },
   )
 }
+
+// These are Запад and Центр in Windows-1251, and Peñasco in Windows-1252.
+const west_in_1251: List<u8> = [0xc7, 0xe0, 0xef, 0xe0, 0xe4]
+const center_in_1251: List<u8> = [0xd6, 0xe5, 0xed, 0xf2, 0xf0]
+const town_in_1252: List<u8> = ['P', 'e', 0xf1, 'a', 's', 'c', 'o']
+
+// Runs a command on a table that may be in any encoding, and `three_triangles`.
+fn run_on_table(table: [u8], command: Str) -> CommandResult {
+  var result = CommandResult {}
+  with_files("", three_triangles, () => {
+    write_file("tracts", table)
+    result = run_command(command)
+  })
+
+  result
+}
+
+fn table_of_sides(first: [u8], second: [u8]) -> List<u8> {
+  concat([side_header, "a,300,1000,20,0,", first, "\nb,50,1000,20,0,", second, "\n"])
+}
+
+fn refusal_of_encoding(line: Int, what: Str) -> CommandResult {
+  CommandResult {
+    exit_code: 1,
+    stderr: "hotspots: tracts: line {line}: {what} isn't UTF-8, or has lost a character. Save the table as UTF-8\n",
+  }
+}
+
+test "a district's name that isn't UTF-8, or has lost a character, is refused" with scenarios {
+  expect run_on_table(table_of_sides(west_in_1251, center_in_1251), by_side)
+    == refusal_of_encoding(2, "the district's name")
+  expect run_on_table(table_of_sides("harbor", town_in_1252), by_side)
+    == refusal_of_encoding(3, "the district's name")
+  expect run_on_table(table_of_sides("harbor", "Pe\u{fffd}asco"), by_side)
+    == refusal_of_encoding(3, "the district's name")
+}
+
+test "so is such an id, even of a tract that isn't studied" with scenarios {
+  id = each(town_in_1252, copy "Pe\u{fffd}asco".bytes)
+  table = concat([header, "a,1,9,2\n", id, each(",1,9,2", ",,9,", ",0,0,0")])
+  expect run_on_table(table, quick) == refusal_of_encoding(3, "the tract's id")
+}
+
+test "a column that's missing from a first line that isn't UTF-8 gets that advice" with scenarios {
+  table = concat([header.trim(), ",", town_in_1252, "\na,1,9,2,3\n"])
+  expect run_on_table(table, "{quick} {each("--count", "--districts")} Peñasco") == CommandResult {
+    exit_code: 1,
+    stderr: "hotspots: tracts: the first line has to name a column \"Peñasco\". That line isn't UTF-8, so save the table as UTF-8\n",
+  }
+
+  // A spreadsheet's "Unicode text" is UTF-16.
+  text = "{header}a,1,9,2\n".replace("\n", each("\n", "\r\n"))
+  var wide: List<u8> = [0xff, 0xfe]
+  for byte in text.bytes { wide.put_le16(u16(byte)) }
+  result = run_on_table(wide, quick)
+  expect result.exit_code == 1 and result.stderr.ends_with("so save the table as UTF-8\n")
+}
+
+test "columns that aren't read may be in any encoding" with scenarios {
+  names = concat([",", west_in_1251, ",", center_in_1251, "\n"])
+  result = run_on_table(concat([header.trim(), names, "a,1,9,2", names, "b,2,9,2", names]), quick)
+  expect result.exit_code == 0 and result == run_on_table("{header}a,1,9,2\nb,2,9,2\n", quick)
+}

@@ -1251,3 +1251,56 @@ test "columns that aren't read may be in any encoding" with scenarios {
   result = run_on_table(concat([header.trim(), names, "a,1,9,2", names, "b,2,9,2", names]), quick)
   expect result.exit_code == 0 and result == run_on_table("{header}a,1,9,2\nb,2,9,2\n", quick)
 }
+
+// Names are drawn from these. No two are alike in case, and none is a space.
+table Letter | bytes: List<u8>    | is_sound: Bool {
+  plain      | ['n']              | true
+  accented   | [0xc3, 0xb1]       | true
+  eastern    | [0xe6, 0x9d, 0xb1] | true
+  lost       | [0xef, 0xbf, 0xbd] | false
+  in_1252    | [0xf1]             | false
+  in_1251    | [0xc7]             | false
+  cut_off    | [0xe6, 0x9d]       | false
+}
+
+type Name = List<Letter> where 1 <= it.size <= 3
+
+fn bytes_of(name: Name) -> List<u8> { name.map(letter => letter.bytes).join([]) }
+
+test "each district keeps its own name, or else the table is refused" (first: Name, second: Name)
+    with scenarios {
+  set_time_limit(120s)
+  (a, b) = (bytes_of(first), bytes_of(second))
+  result = run_on_table(table_of_sides(a, b), "{side_rows} --shuffles 99")
+  if [first, second].find_where(name => name.any(letter => not letter.is_sound)) is some(row) {
+    expect result == refusal_of_encoding(row + 2, "the district's name")
+    return
+  }
+
+  expect csv.rows(result.stdout, ',')[1..].map(cells => copy cells[0].bytes)
+    == if a == b { [a] } else { [a, b] }
+}
+
+test "features and rings with different names stay apart, in any encoding" (
+  first: Name,
+  second: Name,
+) with scenarios {
+  set_time_limit(120s)
+  (a, b) = (bytes_of(first), bytes_of(second))
+  command = "{by_tract_code} --csv --shuffles 99"
+  with_files(two_even_tracts, "", () => {
+    features = squares_in_a_row([
+      (`"TRACTCE":"000100","COUNTY":"%"`, 0),
+      (`"TRACTCE":"000100","COUNTY":"#"`, 5),
+      (`"TRACTCE":"000200"`, 1),
+    ])
+    write_file("corners", features.bytes.replace("%", a).replace("#", b))
+    expect (run_command(command) == refusal_of("000100")) == (a != b)
+
+    // The second tract lies between the first's two rings, so it only touches if they're joined.
+    rings = square_corners("%,000100", 0, 0) + square_corners("#,000100", 0, 4)
+    corners = "ring,tract,x,y\n{rings}{square_corners(",000200", 0, 2)}"
+    write_file("corners", corners.bytes.replace("%", a).replace("#", b))
+    expect run_command(command).stdout.contains("no_neighbors") == (a != b)
+  })
+}

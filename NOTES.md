@@ -28,6 +28,7 @@
     out. A total or a margin that has a suppressed part is itself suppressed.
 14. The order in which `--count` names its columns doesn't change the answer.
 15. A few extreme tracts don't make areas out of a map with no pattern.
+16. Districts with different names are never studied as one.
 
 ## Other rules
 - Tracts are shuffled over the whole map, and not only among those of like precision. Unless extreme
@@ -81,6 +82,8 @@
 - In `--csv`, an id or a district's name that a spreadsheet would run as a formula gets a `'` before it.
 - Case and spaces are Unicode's, for districts and their column. So `Évry` and `évry` are refused, as
   are two ways of encoding the same accent, even on tracts that are suppressed or have no people.
+- An id or a district's name that isn't UTF-8 is refused even if its tract is suppressed or has no
+  people. In a message, a byte that isn't UTF-8 is shown with its number, as in `�[f1]`.
 - A district whose tracts all have no people still has a row, with `0 of 0` tracts.
 - A shuffle ties with a district if it deals the same rates, whatever their scores. As for tracts, so
   does one that deals nothing but the district's highest rate, or its lowest for the low tail.

@@ -91,7 +91,9 @@ count that part as zero, and make the rate look lower than it may be.
 - **Tracts:** CSV with the columns `tract`, `count`, `population`, `count_moe` and, if you have it,
   `population_moe`. Margins are at 90% confidence, as the Census Bureau publishes them. Leave a
   suppressed value blank, or keep the Bureau's mark or code. Its tract is listed as not tested.
-  With `--count`, your own columns take the place of `count` and `count_moe`.
+  With `--count`, your own columns take the place of `count` and `count_moe`. Save it as UTF-8: an id
+  or a district's name that isn't, or that already holds `�`, is refused. Columns that aren't read may
+  be in any encoding.
 - **Boundaries:** GeoJSON, with each tract's id in `GEOID` (or see `--id-property`). Or CSV with the
   columns `tract`, `x` and `y`, and a row for each corner, in order around the tract. If a tract has
   several pieces or a hole, tell them apart in a `ring` column.
@@ -156,13 +158,13 @@ printing the report or `--csv` are only tested.
   the others with estimates, so a suppressed value is never a zero in either. It's `not tested` exactly
   when it has fewer than two estimates, or no rest, or half or more of its tracts are suppressed.
   Reading which district a tract is in, counting the suppressed tracts, and giving every district its
-  row, in order, are only tested. **Save the table as UTF-8,** or different names may be read as one.
+  row, in order, are only tested.
 
 Also only tested:
 - Reading boundaries and options, the steadying, the redraws, and which areas are doubtful. The geometry,
   the shuffles, the redraws and the areas' margins are each compared with a plain version.
 - The same seed gives the same answer, whatever the order of the tracts.
-- Naming districts changes no label, area or survival.
+- Naming districts changes no label, area or survival. Those with different names stay apart.
 - A plain enclave is found on a map that's otherwise even. One extreme tract elsewhere can hide it.
 
 Indexes and sums that aren't proved safe are checked as the program runs, as is that every score is

@@ -9,6 +9,7 @@ pub fn read(text: Str, wanted_column: Str) -> Map<Text, Text> {
   var names = Map<Text, Text>()
   input.each_row(text, ["tract", column], row => {
     name = unicode.trim(input.cell(row, column))
+    input.refuse_garbled(name, "the district's name")
     if not name.is_empty() { names[input.cell(row, "tract")] = name }
   })
 

@@ -21,3 +21,8 @@ test "each cell is read as it's written, under its own column" (written: List<[C
 test "a row that's too short or too long isn't padded or cut" {
   expect read_rows("a,b\n{each("1", "1,2,3")}\n", ["a"], ["b"]) fails BadInput { .. }
 }
+
+test "only the bytes that aren't UTF-8 are replaced" {
+  expect decode(concat(["año ", [0xf1], "東", [0xe6, 0x9d]]))
+    == "año \u{fffd}[f1]東\u{fffd}[e6]\u{fffd}[9d]"
+}

@@ -50,8 +50,7 @@ fn Options.plan(self) -> Plan {
 
 // Reads a file with `parse`, and puts the file's name before any mistake in it.
 fn load<T: Owned>(file: cli.File, parse: fn(Str) -> T fails BadInput) -> T {
-  // Older spreadsheets don't save UTF-8, which only shows in columns that aren't used, like names.
-  text = io.read(file.path()).utf8_lossy()
+  text = input.decode(io.read(file.path()))
   parse(text) catch e { fail BadInput { message: "{file.text()}: {e.message}" } }
 }
 

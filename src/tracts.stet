@@ -132,6 +132,7 @@ fn read_tract(row: Row, columns: [CountColumn], earlier_ids: Set<Text>) -> Tract
   }
 
   id = input.tract_id(row.cells["tract"])
+  input.refuse_garbled(id, "the tract's id")
   if earlier_ids.has(id) { fail BadInput { message: "tract {id} is listed twice" } }
   Tract { id, values: read_values(row, columns) }
 }

@@ -18,7 +18,7 @@ pub table ExtremeCity | people: Int | rate: F64 | sigma: F64 | high: F64 | high_
   full_count  | 800  | 0.01  | 0.0 | 0.3 | 0.03 | 1
   tiny_tracts | 100  | 0.002 | 0.0 | 0.1 | 0.02 | 1
   varied      | 800  | 0.01  | 0.3 | 0.3 | 0.03 | 1
-  many_highs | 800 | 0.01 | 0.0 | 0.3 | 0.25 | 1
+  many_highs  | 800  | 0.01  | 0.0 | 0.3 | 0.25 | 1
 }
 
 // A real area of 5 by 5 tracts. A hot one's true rate is the city's `high`, and a cold one's is 0.

@@ -1304,3 +1304,39 @@ test "features and rings with different names stay apart, in any encoding" (
     expect run_command(command).stdout.contains("no_neighbors") == (a != b)
   })
 }
+
+test "only the largest margin of a tract's zero parts goes into its total" with scenarios {
+  rows: List<Text> = [
+    "0,12,0,15,40,20,1000,v", "0,13,0,13,0,13,1000,w", "30,18,0,24,0,10,1000,x",
+    "0,12,0,,50,20,1000,y", "10,12,20,16,0,21,1000,z",
+  ]
+  with_small_city("a,a_moe,b,b_moe,c,c_moe,population,side", 1, rows, () => {
+    expect run_command("{side_rows} --count a,b,c") == CommandResult {
+      stdout: """
+        district,finding,tracts,suppressed,count,population,rate,margin,rest_rate,rest_margin,p_value
+        v,not_tested,1,0,40,1000,0.04,0.025,0.02,0.0145678489,
+        x,not_tested,1,0,30,1000,0.03,0.03,0.0233333333,0.0134783777,
+        z,not_tested,1,0,30,1000,0.03,0.029,0.0233333333,0.0137194104,
+        w,not_tested,1,0,0,1000,0,0.013,0.0333333333,0.0162138487,
+        y,not_tested,0,1,,,,,0.025,0.0125871959,
+
+        """,
+    }
+  })
+}
+
+test "a rare thing in one of twelve columns is hot, though the rest are zero" with scenarios {
+  set_time_limit(120s)
+  names = List.filled_by(12, at => "age{at}")
+  with_city(
+    "tract,population,{names.map(name => "{name},{name}_moe").join(",")}\n",
+    20,
+    20,
+    (x, y) => "900,{if x < 5 and y < 5 { "40,25" } else { "0,13" }}{",0,13".repeat(11)}",
+    () => {
+      report = run_command("{quick} --count {names.join(",")}").stdout
+      expect report.starts_with("Found 1 hot area and 0 cold areas.")
+      expect report.contains("hot 1  southwest") and report.contains(" 5 of 5\n")
+    },
+  )
+}

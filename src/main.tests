@@ -1016,9 +1016,11 @@ fn cell_of(number: Int?) -> Text { number.map(value => "{value}") else "" }
 // Works out a row's count and count_moe by hand, leaving blank whichever has a suppressed part.
 fn worked_out(parts: [Part]) -> Text {
   counts = parts.filter_map(part => part.count)
-  squares = parts.filter_map(part => part.margin).map(margin => margin * margin)
+  of_zeros = parts.filter(part => part.count == 0).filter_map(part => part.margin).max() else 0
+  squares =
+    parts.filter(part => part.count != 0).sum(part => (part.margin else 0).pow(2)) + of_zeros.pow(2)
   count = if counts.size == parts.size { "{counts.sum()}" } else { "" }
-  margin = if squares.size == parts.size { "{F64(squares.sum()).sqrt()}" } else { "" }
+  margin = if parts.all(part => part.margin is not none) { "{F64(squares).sqrt()}" } else { "" }
   "{count},{margin}"
 }
 
@@ -1029,7 +1031,8 @@ test "columns in any order give the answer of totals that are already worked out
   rows = List.filled_by(36, at => {
     (side, least) = if at < 24 { ("west", 0) } else { ("east", 100) }
     parts = List.filled_by(3, _ => {
-      Part { count: draw_cell(edit rng, least), margin: draw_cell(edit rng, 0) }
+      count = if side == "west" and rng.chance(0.5) { 0 } else { draw_cell(edit rng, least) }
+      Part { count, margin: draw_cell(edit rng, 0) }
     })
 
     cells = parts.map(part => "{cell_of(part.count)},{cell_of(part.margin)}")

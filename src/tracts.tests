@@ -116,3 +116,21 @@ test "a total and its margin have the limits of a single count" {
     == "line 2: the count's margin, 12500000000, is over 10 billion"
   expect mistake_in_total("4e9,6e9,6e9,8e9,1e10") == "none"
 }
+
+// Returns what's read of a tract whose count has these parts, each with its margin.
+fn values_of_parts(parts: [(u8, u8)]) -> Values {
+  columns = List.filled_by(parts.size, at => CountColumn { count: "c{at}", margin: "m{at}" })
+  names = columns.map(column => ",{column.count},{column.margin}").join("")
+  cells = parts.map(((count, margin)) => ",{count},{margin}").join("")
+  read_table("tract,population{names}\na,1e9{cells}\n", columns).tracts[0].values
+}
+
+test "any number of zeros weigh as much as the one with the widest margin" (
+  others: List<(u8, u8)>,
+  zero_margins: List<u8>,
+  one_more: u8,
+) {
+  zeros = (zero_margins + [one_more]).map(margin => (u8(0), margin))
+  widest = zeros.max() else panic("there's at least one")
+  expect values_of_parts(zeros + others) == values_of_parts(others + [widest])
+}

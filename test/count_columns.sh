@@ -10,14 +10,16 @@ awk 'BEGIN {
   print "tract,x,y" > "corners.csv"
   for (y = 0; y < 250; y++) for (x = 0; x < 340; x++) {
     id = sprintf("%03d%03d", y, x)
-    total = squares = 0
+    total = squares = of_zeros = 0
     for (k = 1; k <= 12; k++) {
-      count = (x < 20 && y < 20 ? 60 : 0) + int(60 * rand())
+      count = (x < 20 && y < 20 ? 60 : 0) + (rand() < 0.2 ? 0 : int(60 * rand()))
       margin = 5 + int(30 * rand())
       total += count
-      squares += margin * margin
+      if (count > 0) squares += margin * margin
+      else if (margin > of_zeros) of_zeros = margin
       printf "%d,%d,", count, margin > "tracts.csv"
     }
+    squares += of_zeros * of_zeros
     printf "%s,%d,%.17g,%d\n", id, total, sqrt(squares), 3000 + int(1000 * rand()) > "tracts.csv"
     printf "%s,%d,%d\n%s,%d,%d\n", id, x, y, id, x + 1, y > "corners.csv"
     printf "%s,%d,%d\n%s,%d,%d\n", id, x + 1, y + 1, id, x, y + 1 > "corners.csv"

@@ -1,9 +1,6 @@
 # Notes
 
 ## Open questions
-- Should a tract be studied if only some of its `--count` columns are suppressed? The ticket asks for
-  "the total of the numbers in those columns", and a spreadsheet's SUM skips blanks and marks. That
-  would read them as zero, against rules 3 and 12, so today the whole tract is suppressed.
 - Is it right that extreme tracts raise districts' p-values too? The ticket on false areas names only
   areas, but the same fault gave a false district in up to 36% of its maps, so today they do.
 
@@ -25,7 +22,7 @@
 11. Naming districts changes no tract's label, no area and no survival.
 12. A suppressed value never counts as zero in a district or its rest.
 13. With `--count`, the answer is that of a table with the totals and their margins already worked
-    out. A total or a margin that has a suppressed part is itself suppressed.
+    out. Any suppressed part or margin, even a zero's, suppresses its tract.
 14. The order in which `--count` names its columns doesn't change the answer.
 15. A few extreme tracts don't make areas out of a map with no pattern.
 16. Districts with different names are never studied as one.
@@ -52,7 +49,6 @@
 - Counts and populations are whole numbers, though `12.0` will do. No number may be over 10 billion.
 - With `--count`, every cell is held to those rules, even beside a suppressed one, and so are the total
   and its margin. A total with a suppressed part is refused if its other parts exceed the population.
-- Every column's margin goes into the total's, even where its count is zero.
 - Names in `--count` are matched by Unicode's case and spaces, so `niños,NIÑOS` gives one twice. As with
   any option, a second `--count` replaces the first.
 - A tract with an estimate and no boundary is refused, since its id is probably misspelled. A boundary

@@ -81,8 +81,10 @@ If your count is spread over several columns of the tracts table, name them, in 
     out/hotspots tracts.csv corners.csv --count boys,girls
 
 Each needs its margin in a column of the same name with `_moe` added, such as `boys_moe`. A tract's
-count is their total, and its margin is the root of the sum of the squares of theirs, unrounded. `count`
-and `count_moe` are then not read, unless you name `count`. It works with `--csv` and `--districts`.
+count is their total, and its margin is the root of the sum of the squares of theirs, unrounded. Of
+the parts whose count is zero, only the largest margin goes in, once. So 0 ± 12, 0 ± 15 and 40 ± 20 make
+40 ± 25. Areas and districts still add up all of their tracts' margins. `count` and `count_moe` are not
+read, unless you name `count`. It works with `--csv` and `--districts`.
 
 **If any of a tract's parts or their margins is suppressed, so is the tract.** A spreadsheet's SUM would
 count that part as zero, and make the rate look lower than it may be.

@@ -198,9 +198,30 @@ fn read_total_margin(row: Row, columns: [CountColumn]) -> Margin? {
   parts = columns.map(column => read_number(column.margin, row.cells[column.margin]))
   var known = List<Margin>()
   for part in parts { known.push(try part) }
-  margin = margins.of_total(known)
+  is_zero = columns.map(column => row.cells[column.count].to_float() == 0.0)
+  margin = margins.of_total(with_one_zero(known, is_zero))
   Margin.of(margin)
     else fail BadInput { message: "the count's margin, {margin}, is over 10 billion" }
+}
+
+// Of the margins of parts whose count is zero, this keeps only the widest. Many of those together
+// would hide a rare thing.
+fn with_one_zero(parts: [Margin], is_zero: [Bool]) -> List<Margin> {
+  require parts.size == is_zero.size
+
+  claim if parts is [only] { result is [kept] and kept == only }
+
+  var kept = List<Margin>(), widest: Margin? = none
+  for at, margin in parts {
+    if not is_zero[at] {
+      kept.push(margin)
+    } else if widest is not some(earlier) or margin > earlier {
+      widest = margin
+    }
+  }
+
+  if widest is some(margin) { kept.push(margin) }
+  kept
 }
 
 // A whole number may be written as 12.0, as it is by tools that store a column with gaps as floats.

@@ -134,3 +134,9 @@ test "any number of zeros weigh as much as the one with the widest margin" (
   widest = zeros.max() else panic("there's at least one")
   expect values_of_parts(zeros + others) == values_of_parts(others + [widest])
 }
+
+test "a zero is a zero however it's written, and its margin may still be suppressed" {
+  expect total_of("0,{each("0", "0.0", "-0", "00")},15,12,100")
+    == :known(Estimate { count: 0, population: 100, count_margin: 15.0, population_margin: 0.0 })
+  expect total_of("0,0,{each("15,", "**,15")},100") == :suppressed
+}

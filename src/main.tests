@@ -619,7 +619,7 @@ test "an island counts in its district, and a tract in none counts in the rest" 
           Tested 35 tracts. The overall rate is 17.4%.
 
           Area    Centered   Tracts  Population   Rate  Margin  Survives
-          hot 1   middle          5      20,000  30.3%  ±0.66%  10 of 10
+          hot 1   north           5      20,000  30.3%  ±0.66%  10 of 10
           cold 1  southeast       3      12,000  10.1%  ±0.86%   6 of 10
 
           hot 1: 0105, 0205, 0305, 0405, 0505
@@ -1340,6 +1340,42 @@ test "a rare thing in one of twelve columns is hot, though the rest are zero" wi
       report = run_command("{quick} --count {names.join(",")}").stdout
       expect report.starts_with("Found 1 hot area and 0 cold areas.")
       expect report.contains("hot 1  southwest") and report.contains(" 5 of 5\n")
+    },
+  )
+}
+
+test "an island far to the northwest doesn't make that corner the southeast" with scenarios {
+  set_time_limit(120s)
+  with_city(
+    header,
+    9,
+    8,
+    (x, y) => "{if y - x >= 4 { 400 } else { 100 + (3 * x + 5 * y) % 7 }},1000,0",
+    () => {
+      for at in 0..8 {
+        add_rows("tracts", "990{at},,1000,\n")
+        add_rows("corners", square_corners("990{at}", at - 40, 40))
+      }
+
+      expect run_command("tracts corners") == CommandResult {
+        stdout: """
+          Found 1 hot area and 0 cold areas.
+          Tested 72 tracts. The overall rate is 14.4%.
+
+          Area   Centered   Tracts  Population   Rate  Margin    Survives
+          hot 1  northwest       8       8,000  40.0%   ±0.0%  200 of 200
+
+          hot 1: 0005, 0006, 0007, 0105, 0106, 0107, 0206, 0207
+
+          Not tested, suppressed: 9900, 9901, 9902, 9903, 9904, 9905, 9906, 9907
+
+          Method: local Moran tests of steadied rates against 99,999 shuffled maps (seed
+          1), corrected for 72 tests at a false discovery rate of 5%. An area survives a
+          redraw of the estimates if more than half of its tracts keep their label. The
+          table has no population_moe column, so populations were taken as exact.
+
+          """,
+      }
     },
   )
 }

@@ -318,10 +318,29 @@ test "damaged input is studied or refused, and never crashes" (
   })
 }
 
+table Kind   | cells: Str {
+  studied    | "100,1000,10"
+  suppressed | ",1000,10"
+  no_people  | "0,0,0"
+}
+
+// A square tract beside the city of `hot_place`, or away from it.
+data OtherTract { kind: Kind, x: Int, y: Int }
+
 // Returns where the report puts the one hot area of a city that's 18 tracts wide and 6 tall. That
 // area is in the three columns from `hot_from`, and column x begins at `left_of(x)`.
-fn hot_place(hot_from: Int, is_suppressed: fn(Int) -> Bool, left_of: fn(Int) -> Int) -> Text {
+fn hot_place(
+  hot_from: Int,
+  is_suppressed: fn(Int) -> Bool,
+  left_of: fn(Int) -> Int,
+  others: [OtherTract] = [],
+) -> Text {
   var table: Text = header, corners = "tract,x,y\n", place = ""
+  for at, other in others {
+    table += "other {at},{other.kind.cells}\n"
+    corners += square_corners("other {at}", other.x, other.y)
+  }
+
   for x in 0..18 {
     for y in 0..6 {
       count = if hot_from <= x < hot_from + 3 and 1 <= y < 5 { 500 + y } else { 100 }
@@ -365,6 +384,40 @@ test "an area's place doesn't depend on what's suppressed, or on where the city 
       and not (hot_from <= x < hot_from + 3),
     x => (longitude + x + 180) % 360 - 180,
   )
+}
+
+// The city has 108 tracts, so with 12 more it's just nine in ten.
+type Islands = List<(Kind, i16, i16)> where it.size <= 12
+
+test "an area's place doesn't depend on a few islands, wherever they are" (islands: Islands)
+    with scenarios {
+  set_time_limit(120s)
+  (hot_from, place) = each((1, "west"), (14, "east"))
+
+  // Each is moved at least a row clear of the city.
+  others = islands.map(((kind, x, y)) => {
+    OtherTract { kind, x, y: if y < 0 { Int(y) - 1 } else { Int(y) + 7 } }
+  })
+
+  expect hot_place(hot_from, _ => false, x => x, others) == place
+}
+
+// Returns a row of tracts that starts at `left`, and runs east at the height of the city's middle.
+fn row_of(count: Int, kind: Kind, left: Int) -> List<OtherTract> {
+  List.filled_by(count, at => OtherTract { kind, x: left + at, y: 3 })
+}
+
+fn eastern_place(others: [OtherTract]) -> Text { hot_place(14, _ => false, x => x, others) }
+
+test "the city alone is the map just when it has nine in ten of the tracts" with scenarios {
+  kind = each(Kind.studied, Kind.suppressed)
+  expect eastern_place(row_of(12, kind, 90) + row_of(20, :no_people, 200)) == "east"
+  expect eastern_place(row_of(13, kind, 90) + row_of(20, :no_people, -20)) == "west"
+}
+
+test "a suppressed tract joins others to the city, and one with no people doesn't" with scenarios {
+  expect eastern_place(row_of(1, :suppressed, 18) + row_of(10, :studied, 19)) == "middle"
+  expect eastern_place(row_of(1, :no_people, 18) + row_of(10, :studied, 19)) == "east"
 }
 
 fn square_corners(id: Str, x: Int, y: Int) -> Text {

@@ -71,10 +71,10 @@
   scores differ, so where most counts are zero, a district of zeros isn't cold.
 - A redrawn rate is normal, with its published margin, and is held between 0 and 1. Every redraw
   reuses the real map's shuffles, so with margins of zero an area always survives.
-- "Centered" is the ninth of the map that holds the mean of an area's tract centers. The map reaches
-  to the outermost centers, counting suppressed tracts but not those with no people, so a distant
-  island stretches it. It takes x to grow eastward and y northward. A map in degrees may cross the
-  180th meridian, though two tracts that meet only at 180 and -180 aren't neighbors.
+- For "Centered", the map reaches to its outermost centers. Suppressed tracts with boundaries count and
+  join others, within `--snap`, but those with no people do neither. It takes x to grow eastward and y
+  northward. A map in degrees may cross the 180th meridian, though two tracts that meet only at 180 and
+  -180 don't touch.
 - In `--csv`, an id or a district's name that a spreadsheet would run as a formula gets a `'` before it.
 - Case and spaces are Unicode's, for districts and their column. So `Évry` and `évry` are refused, as
   are two ways of encoding the same accent, even on tracts that are suppressed or have no people.

@@ -28,6 +28,11 @@ is still counted and listed, but it's also named under "Tested":
 Don't build a story on such an area. The line is only a guide: **some false areas escape it, and some
 real ones are on it.** And finding no area doesn't show that there's none.
 
+*Centered* is the ninth of the map that holds the mean of the area's tract centers. If one group of
+touching tracts holds at least nine in ten of them all, that group alone is the map, and an area beyond
+it gets the nearest ninth. **With no such group, distant tracts stretch the map,** and can make the
+city's northwest corner `southeast`.
+
 *Margin* is the 90% margin of error of the area's rate, in percentage points. The area's counts are
 added up, and so are its populations. Each sum's margin is the root of the sum of the squares of its
 tracts' published margins. The two are combined by the Census Bureau's formula for a proportion, or by

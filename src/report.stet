@@ -88,6 +88,7 @@ fn area_table(named: [NamedArea], study: Study, plan: Plan) -> Text {
   places = compass.locate(
     named.map(each => each.area.tracts),
     study.boundaries + study.suppressed_boundaries,
+    plan.snap,
   )
   var rows: List<List<Text>> = [
     ["Area", "Centered", "Tracts", "Population", "Rate", "Margin", "Survives"],

@@ -1432,3 +1432,53 @@ test "an island far to the northwest doesn't make that corner the southeast" wit
     },
   )
 }
+
+const three_even_tracts = "{header}0000,100,1000,40\n0100,110,1000,40\n0200,90,1000,40\n"
+
+const three_even_rows = """
+  tract,label,area,rate,steadied_rate,neighbors,moran_i,p_value,survival
+  0000,not_significant,,0.1,0.1,1,,1,
+  0100,not_significant,,0.11,0.1,2,,1,
+  0200,not_significant,,0.09,0.1,1,,1,
+
+  """
+
+fn feature_of(properties: Str, geometry: Str) -> Text {
+  `{"type":"Feature","properties":` + properties + `,"geometry":` + geometry + "}"
+}
+
+fn named(id: Str) -> Text { `{"GEOID":"` + id + `"}` }
+
+fn three_features() -> List<Text> {
+  List.filled_by(
+    3,
+    x => feature_of(
+      named("0{x}00"),
+      `{"type":"Polygon","coordinates":` + "[[[{x},0],[{x + 1},0],[{x + 1},1],[{x},1],[{x},0]]]}",
+    ),
+  )
+}
+
+fn collection_of(features: [Text]) -> Text { `{"features":[` + features.join(",") + "]}" }
+
+fn three_squares() -> Text {
+  "tract,x,y\n" + List.filled_by(3, x => square_corners("0{x}00", x, 0)).join("")
+}
+
+test "boundaries that the table doesn't list are ignored, whatever their shape" with scenarios {
+  features = collection_of(
+    three_features() + [
+      feature_of(named("hall"), `{"type":"Point","coordinates":[1,1]}`),
+      feature_of(named("lake"), `{"type":"Polygon","coordinates":[[]]}`),
+      feature_of(named("parks"), `{"type":"GeometryCollection","geometries":[]}`),
+      feature_of(
+        `{"GEOID":null}`,
+        `{"type":"Polygon","coordinates":[[[0,1],[1,1],[1,2],[0,2],[0,1]]]}`,
+      ),
+    ]
+  )
+  corners = "{three_squares()}pier,3,0\npier,4,0\nlake,,\n"
+  with_files(three_even_tracts, each(features, corners), () => {
+    expect run_command("tracts corners --csv") == CommandResult { stdout: three_even_rows }
+  })
+}

@@ -1482,3 +1482,69 @@ test "boundaries that the table doesn't list are ignored, whatever their shape" 
     expect run_command("tracts corners --csv") == CommandResult { stdout: three_even_rows }
   })
 }
+
+// The properties of features that aren't among `three_even_tracts`, and whether they have an id.
+table Unlisted | properties: Str            | has_id: Bool {
+  other        | `{"GEOID":"z"}`            | true
+  other_county | `{"GEOID":"z","COUNTY":3}` | true
+  number       | `{"GEOID":100}`            | true
+  null_id      | `{"GEOID":null}`           | false
+  blank_id     | `{"GEOID":" "}`            | false
+  list_id      | `{"GEOID":["0000"]}`       | false
+  no_id        | `{"NAME":"0000"}`          | false
+  nothing      | "null"                     | false
+}
+
+// Shapes as GeoJSON's geometries and as rows of corners, and whether a tract may have them.
+table Shape   | geometry: Str                           | corners: List<Text>                    | is_sound: Bool {
+  overlapping | `{"type":"Polygon","coordinates":[[[0,0],[3,0],[0,1]]]}` | ["0,0", "3,0", "0,1"] | true
+  point       | `{"type":"Point","coordinates":[1,1]}`  | ["1,1"]                                | false
+  short       | `{"type":"MultiPolygon","coordinates":[[[[0,0],[1,1]]]]}` | ["0,0", "1,1"]       | false
+  empty       | `{"type":"Polygon","coordinates":[[]]}` | [","]                                  | false
+  too_far     | `{"type":"Polygon","coordinates":[[[0,0],[1e999,0],[0,1]]]}` | ["0,0", "1e999,0", "0,1"] | false
+  in_words    | `{"type":"Polygon","coordinates":"unknown"}` | ["0,0", "east,0", "0,1"]          | false
+  no_type     | "7"                                     | ["0,0", "1,0", "0,"]                   | false
+}
+
+type Extras = List<(Unlisted, Shape, u8)> where it.size <= 5
+
+test "a boundary that the table doesn't list never changes the answer" (extras: Extras)
+    with scenarios {
+  set_time_limit(120s)
+  var features = three_features(), rows: List<Text> = three_squares().lines().map(line => line)
+  for (unlisted, shape, position) in extras {
+    features.insert(position % 4, feature_of(unlisted.properties, shape.geometry))
+    for corner in shape.corners { rows.insert(1 + position % 13, "{unlisted.name},{corner}") }
+  }
+
+  with_files(three_even_tracts, each(collection_of(features), rows.join("\n")), () => {
+    expect run_command("tracts corners --csv") == CommandResult { stdout: three_even_rows }
+  })
+}
+
+test "a bad boundary is refused once the table lists it, even with no estimate" with scenarios {
+  (shape, kind) = (each(Shape.all), each(Kind.all))
+  features = collection_of(three_features() + [feature_of(named("z"), shape.geometry)])
+  corners = three_squares() + shape.corners.map(corner => "z,{corner}\n").join("")
+  with_files("{three_even_tracts}z,{kind.cells}\n", each(features, corners), () => {
+    expect run_command("tracts corners --csv").exit_code == if shape.is_sound { 0 } else { 1 }
+  })
+}
+
+test "--id-property is advised just when no feature has an id" with scenarios {
+  drawn = [each(Unlisted.all), Unlisted.no_id]
+  features = drawn.map(unlisted => feature_of(unlisted.properties, Shape.point.geometry))
+  with_files(three_even_tracts, collection_of(features), () => {
+    result = run_command("tracts corners")
+    expect result.exit_code == 1
+    expect result.stderr.contains(if drawn[0].has_id { "has no boundary" } else { "--id-property" })
+  })
+}
+
+test "a blank tract, or a file that isn't well-formed, is still refused" with scenarios {
+  corners = three_squares() + each(" ,1,1", "z,1", `z,"1,1`)
+  features = collection_of(three_features() + [each("7", feature_of(named("z"), "[1,"))])
+  with_files(three_even_tracts, each(corners, features), () => {
+    expect run_command("tracts corners").exit_code == 1
+  })
+}

@@ -26,6 +26,7 @@
 14. The order in which `--count` names its columns doesn't change the answer.
 15. A few extreme tracts don't make areas out of a map with no pattern.
 16. Districts with different names are never studied as one.
+17. A boundary that the table doesn't list never changes the answer.
 
 ## Other rules
 - Tracts are shuffled over the whole map, and not only among those of like precision. Unless extreme
@@ -51,12 +52,13 @@
   and its margin. A total with a suppressed part is refused if its other parts exceed the population.
 - Names in `--count` are matched by Unicode's case and spaces, so `niños,NIÑOS` gives one twice. As with
   any option, a second `--count` replaces the first.
-- A tract with an estimate and no boundary is refused, since its id is probably misspelled. A boundary
-  with no tract is ignored, so a state's file can serve one county.
+- A tract with an estimate and no boundary is refused, since its id is probably misspelled.
+- A listed tract's bad boundary is refused even if it's suppressed or has no people. A corner with a
+  blank tract is refused too, and so is an item of `features` that isn't an object.
 - An id on features of different tracts is refused even if the table has it as suppressed or empty, and
   even if one of the features has no geometry. Of several such ids, the first in order of id is named.
-- A `GEOID` that's null or blank counts as none. Properties agree if they have the same names and
-  values, in any order, so `1` agrees with `1.0`, but a null doesn't agree with a missing property.
+- An id or a `GEOID` that's null or blank counts as none. Properties agree if they have the same names
+  and values, in any order, so `1` agrees with `1.0`, but a null doesn't agree with a missing property.
 - A margin is moved to the overall rate only as far as the table's margins are seen to grow with
   their counts, so fixed margins stay about as they are. A count within 3 of nobody or of everybody
   gets at least a third of the usual variance for its population, even if its margin is 0.

@@ -103,7 +103,9 @@ count that part as zero, and make the rate look lower than it may be.
   be in any encoding.
 - **Boundaries:** GeoJSON, with each tract's id in `GEOID` (or see `--id-property`). Or CSV with the
   columns `tract`, `x` and `y`, and a row for each corner, in order around the tract. If a tract has
-  several pieces or a hole, tell them apart in a `ring` column.
+  several pieces or a hole, tell them apart in a `ring` column. A boundary that your table doesn't list
+  is ignored, whatever its shape, so a state's file can serve one county. So is a feature with no id,
+  unless none has one.
 
 GeoJSON features that share an id are pieces of one tract if they all have the same `GEOID`, or agree
 in every property. Otherwise, if your table lists that id, the file is refused. That happens with
@@ -170,6 +172,7 @@ printing the report or `--csv` are only tested.
 Also only tested:
 - Reading boundaries and options, the steadying, the redraws, and which areas are doubtful. The geometry,
   the shuffles, the redraws and the areas' margins are each compared with a plain version.
+- A boundary that the table doesn't list changes nothing, and a few islands don't move "Centered".
 - The same seed gives the same answer, whatever the order of the tracts.
 - Naming districts changes no label, area or survival. Those with different names stay apart.
 - A plain enclave is found on a map that's otherwise even. One extreme tract elsewhere can hide it.

@@ -11,11 +11,15 @@ pub data Corner { x: Coordinate, y: Coordinate }
 // Each ring lists the corners around one piece or one hole, in order. The last joins the first.
 pub data Boundary { rings: List<List<Corner>> }
 
-// Reads CSV with a row for each corner, and returns the boundaries by tract id.
-pub fn read_corners(text: Str) -> Map<Text, Boundary> {
+// Reads CSV with a row for each corner, and returns the boundaries of `listed_ids` by id. Other
+// tracts' coordinates aren't read.
+pub fn read_corners(text: Str, listed_ids: [Text]) -> Map<Text, Boundary> {
+  listed = Set.of(listed_ids)
   var rings = Map<(Text, Text), List<Corner>>()
   input.each_row(text, ["tract", "x", "y"], row => {
     id = input.tract_id(input.cell(row, "tract"))
+    if not listed.has(id) { return }
+
     ring_name = row.get("ring")?.trim() else ""
     corner = Corner { x: read_coordinate(row, "x"), y: read_coordinate(row, "y") }
     rings.get_or_insert((id, ring_name), []).push(corner)

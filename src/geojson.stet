@@ -10,15 +10,23 @@ data Piece { id: Text, identity: Identity }
 
 pub fn is_geojson(text: Str) -> Bool { without_mark(text).trim_start().starts_with("\{") }
 
-// Returns the boundaries by tract id, which is each feature's property `id_property`. Features that
-// have the same id are joined, so if it's one of `listed_ids`, they have to be pieces of one tract.
+// Returns the boundaries of `listed_ids` by id, which is each feature's property `id_property`.
+// Other features' geometry isn't read. Those with the same id are joined, so they have to be pieces
+// of one tract.
 pub fn read_features(text: Str, id_property: Str, listed_ids: [Text]) -> Map<Text, Boundary> {
-  var found = Map<Text, Boundary>(), pieces = List<Piece>()
+  listed = Set.of(listed_ids)
+  var found = Map<Text, Boundary>(), pieces = List<Piece>(), has_features = false, has_ids = false
   {
     document = json.parse(without_mark(text))
     for feature in document.at("features").items() {
+      if feature.as_object() is none { fail feature.error("has to be a feature") }
+
+      has_features = true
       properties = feature.at("properties")
-      id = read_id(properties, id_property)
+      id = read_id(properties, id_property) else continue
+      has_ids = true
+      if not listed.has(id) { continue }
+
       pieces.push(Piece { id, identity: identity_of(properties) })
       for polygon in polygons_of(feature.at("geometry")) {
         for ring in polygon.items() {
@@ -28,6 +36,12 @@ pub fn read_features(text: Str, id_property: Str, listed_ids: [Text]) -> Map<Tex
     }
   } catch json.Error(e) {
     fail BadInput { message: "{e}" }
+  }
+
+  if has_features and not has_ids {
+    fail BadInput {
+      message: "a feature has no \"{id_property}\". Use --id-property to say which property is the tract's id",
+    }
   }
 
   refuse_mixed_tracts(pieces, listed_ids)
@@ -52,23 +66,21 @@ fn refuse_mixed_tracts(pieces: [Piece], listed_ids: [Text]) {
   }
 }
 
-// A GEOID is read as an id is. One that's null or blank doesn't tell two tracts apart.
 fn identity_of(properties: json.Node) -> Identity {
-  match properties.at("GEOID").value() {
-    :text(geoid) | :number(geoid) if not geoid.is_blank() => :geoid(geoid.trim())
-    else => :properties(json.normalize(properties.json()))
+  match read_id(properties, "GEOID") {
+    some(geoid) => :geoid(geoid)
+    none => :properties(json.normalize(properties.json()))
   }
 }
 
 // Some editors begin a file with a byte-order mark, which JSON doesn't allow.
 fn without_mark(text: Str) -> Str { text.trim_prefix("\u{feff}") }
 
-fn read_id(properties: json.Node, name: Str) -> Text {
+// An id that's null or blank counts as none.
+fn read_id(properties: json.Node, name: Str) -> Text? {
   match properties.at(name).value() {
-    :text(id) | :number(id) => id.trim()
-    else => fail BadInput {
-      message: "a feature has no \"{name}\". Use --id-property to say which property is the tract's id",
-    }
+    :text(id) | :number(id) if not id.is_blank() => id.trim()
+    else => none
   }
 }
 

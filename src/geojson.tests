@@ -15,7 +15,7 @@ fn collection(features: [Text]) -> Text {
 }
 
 fn mistake_in(text: Str, id_property: Str = "GEOID") -> Text {
-  _ = read_features(text, id_property, []) catch e { return e.message }
+  _ = read_features(text, id_property, ["1"]) catch e { return e.message }
   "none"
 }
 

@@ -55,8 +55,9 @@ fn load<T: Owned>(file: cli.File, parse: fn(Str) -> T fails BadInput) -> T {
 }
 
 fn read_boundaries(text: Str, id_property: Str, table: Table) -> Map<Text, Boundary> {
-  if not geojson.is_geojson(text) { return boundaries.read_corners(text) }
-  geojson.read_features(text, id_property, table.tracts.map(tract => tract.id))
+  listed_ids = table.tracts.map(tract => tract.id)
+  if not geojson.is_geojson(text) { return boundaries.read_corners(text, listed_ids) }
+  geojson.read_features(text, id_property, listed_ids)
 }
 
 fn check(options: Options) -> Text {

@@ -16,7 +16,7 @@ const parts: List<List<Text>> = [
 pub fn locate(areas: [List<Size>], boundaries: [Boundary], snap: F64) -> List<Text> {
   main = main_tracts(boundaries, snap)
 
-  // An island may be across that meridian from the main tracts, but can't undo their own crossing.
+  // An island may lie across the 180th meridian, but can't hide that the main tracts cross it.
   wraps = crosses_180th_meridian(boundaries, main)
     or crosses_180th_meridian(boundaries, every_tract(boundaries))
   centers = boundaries.map(boundary => center_of(boundary, wraps))

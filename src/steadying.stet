@@ -34,6 +34,7 @@ pub fn rates_of(estimates: [Estimate]) -> List<Rate> {
   rates_around(overall, estimates)
 }
 
+// Returns the rates, with their margins moved to `overall`, which needn't be that of all of them.
 pub fn rates_around(overall: F64, estimates: [Estimate]) -> List<Rate> {
   typical_variances = margins.variances_at(overall, estimates)
   List.filled_by(estimates.size, at => Rate {

@@ -205,7 +205,7 @@ The last one misses the aim, since no more than about a fifth of a map's tracts 
 So **doubt an area of small tracts if about a quarter of the map is far from the rest.** In the first
 four, a real 5 × 5 block at the high rate, or at 0%, is found in at least 95% of maps. The exception is
 0% among the tracts of 100 to 200 people, most of which are zero anyway. On such maps, a fainter area
-among noisy tracts is usually missed too, since chance makes as many.
+among noisy tracts is often missed too.
 
 Districts are measured on the same 2,000 maps of each of the first thirteen cities, with 9,999 shuffles.
 A false alarm is a map with any district that's higher or lower:

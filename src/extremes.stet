@@ -7,7 +7,7 @@
 import math
 import ./neighbors { Neighbors }
 import ./shuffling { Shuffles, Tally }
-import ./steadying
+import ./steadying { Rate }
 import ./tracts { Estimate }
 
 // A tract is extreme if it's more than this many standard deviations from the ordinary rate.
@@ -18,7 +18,10 @@ const farthest_ordinary = 5.0
 // with more, real cold areas are missed.
 const most_added_to_noise = 0.5
 
-// What the map is like without its extreme tracts. `noises` has each tract's variance at `rate`.
+// A tract is far vaguer than usual if it has this many times the noise, for its size.
+const far_vaguer = 2.0
+
+// What the map is like without its extreme tracts. `noises` has each tract's variance there.
 pub type Ordinary { rate: F64, real_variance: F64, noises: List<F64> }
 
 // Returns none unless the map has extreme tracts, and they account for most of its variation.
@@ -54,19 +57,32 @@ fn Ordinary.of(estimates: [Estimate], is_ordinary: [Bool]) -> Ordinary {
   tracts = List.filled_by(estimates.size, at => at).filter(at => is_ordinary[at])
 
   // Half a person is added to each side, so that there's some noise even at 0% and 100%.
-  rate = (F64(tracts.sum(at => estimates[at].count)) + 0.5)
+  pooled = (F64(tracts.sum(at => estimates[at].count)) + 0.5)
     / (F64(tracts.sum(at => estimates[at].population)) + 1.0)
-  rates = steadying.rates_around(rate, estimates)
-  beyond_noise = steadying.variance_beyond_noise(
-    tracts.map(at => rates[at]),
-    rate,
-    each => each.typical_variance,
-  )
+  rates = steadying.rates_around(pooled, estimates)
+  ordinary = tracts.map(at => rates[at])
+  beyond_noise = steadying.variance_beyond_noise(ordinary, pooled, rate => rate.typical_variance)
   Ordinary {
-    rate,
+    rate: common_rate(ordinary, pooled),
     real_variance: max(beyond_noise, 0.0),
-    noises: rates.map(each => each.noise_variance(rate, each.typical_variance)),
+    noises: rates.map(rate => rate.noise_variance(pooled, rate.typical_variance)),
   }
+}
+
+// Weights the rates by their people, but by less where they're far vaguer than usual, so that those
+// can't pull it off the exact ones. Weighting by precision alone would favor counts that are low by
+// luck.
+fn common_rate(rates: [Rate], pooled: F64) -> F64 {
+  precisions = rates.map(rate => 1.0 / rate.noise_variance(pooled, rate.typical_variance))
+  usual_per_person = math.sum(precisions) / math.sum_of(rates, rate => rate.population)
+  var sum = 0.0, total_weight = 0.0
+  for at, rate in rates {
+    weight = min(rate.population, far_vaguer * precisions[at] / usual_per_person)
+    sum += weight * rate.value
+    total_weight += weight
+  }
+
+  sum / total_weight
 }
 
 // Returns how many standard deviations this tract would be from the ordinary rate, at `rate`.

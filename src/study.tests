@@ -146,6 +146,24 @@ test "an enclave that's two margins from the rest is found, however quiet the re
 type Percent = Int where 1 <= it <= 99
 type Hundreds = Int where 1 <= it <= 80
 
+// Returns the areas of a city at `usual` percent but for nine lone tracts. Each third of it, from
+// west to east, has its own size of tract and its own margin.
+fn areas_with_lone_tracts(
+  usual: Percent,
+  lone_tenths: [Tenths; 9],
+  sizes: [Hundreds; 3],
+  margins: [u8; 3],
+  seed: u8,
+) -> List<Area> {
+  var rng = random.new(seed)
+  study_city_of(18, (x, y) => {
+    population = 100 * sizes[x / 6] + rng.below(100)
+    is_lone = x % 6 == 3 and y % 6 == 3
+    percent = if is_lone { 10 * lone_tenths[x / 6 + 3 * (y / 6)] } else { usual }
+    known((population * percent + 50) / 100, population, F64(margins[x / 6]))
+  }).areas
+}
+
 test "lone tracts at any other rate make no area of an even map, whatever the tracts' sizes" (
   usual: Percent,
   lone_tenths: [Tenths; 9],
@@ -154,13 +172,9 @@ test "lone tracts at any other rate make no area of an even map, whatever the tr
   seed: u8,
 ) {
   set_time_limit(120s)
-  var rng = random.new(seed)
-  study = study_city_of(18, (x, y) => {
-    population = 100 * sizes[x / 6] + rng.below(100)
-    is_lone = x % 6 == 3 and y % 6 == 3
-    percent = if is_lone { 10 * lone_tenths[x / 6 + 3 * (y / 6)] } else { usual }
-    known((population * percent + 50) / 100, population, F64(margins[x / 6]))
-  })
+  expect areas_with_lone_tracts(usual, lone_tenths, sizes, margins, seed) == []
+}
 
-  expect study.areas == []
+test "high tracts that are too vague to be extreme don't make the exact ones cold" {
+  expect areas_with_lone_tracts(1, [0, 0, 0, 0, 0, 0, 5, 8, 1], [5, 3, 6], [89, 88, 0], 0) == []
 }

@@ -1084,7 +1084,8 @@ test "columns in any order give the answer of totals that are already worked out
   rows = List.filled_by(36, at => {
     (side, least) = if at < 24 { ("west", 0) } else { ("east", 100) }
     parts = List.filled_by(3, _ => {
-      count = if side == "west" and rng.chance(0.5) { 0 } else { draw_cell(edit rng, least) }
+      // Half of the west's counts are zero.
+      count = draw_cell(edit rng, least).map(drawn => if drawn < 10 { 0 } else { drawn })
       Part { count, margin: draw_cell(edit rng, 0) }
     })
 

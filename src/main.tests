@@ -1,54 +1,48 @@
 // These tests run the real main on a simulated machine.
 import csv
 import random
-import server/scenarios { CommandResult, read_file, run_command, write_file }
+import server/scenarios { CommandResult, run_command, write_file }
+import ./city_files {
+  City, Kind, Outline, corner_rows, full_header, grid_city, header, side_header, square_at,
+  three_triangles,
+}
 
 const example_tracts: Str = embed "../example/tracts.csv"
 const example_corners: Str = embed "../example/corners.csv"
 const quick = "tracts corners --shuffles 9999 --redraws 5"
 
-const header = "tract,count,population,count_moe\n"
-
-// The tracts a and b touch, and c is an island.
-const three_triangles = """
-  tract,x,y
-  a,0,0
-  a,1,0
-  a,0,1
-  b,1,0
-  b,0,1
-  b,1,1
-  c,5,5
-  c,6,5
-  c,5,6
-  """
-
-fn with_files(table: Str, corners: Str, scene: fn()) {
+fn with_files(table: [u8], corners: [u8], scene: fn()) {
   scenarios.run(main, autostart: false, files: [("tracts", table), ("corners", corners)], scene)
 }
 
+// Runs one command on two files, which may be in any encoding.
+fn run_on(table: [u8], corners: [u8], command: Str) -> CommandResult {
+  var result = CommandResult {}
+  with_files(table, corners, () => { result = run_command(command) })
+  result
+}
+
+fn run_on_city(city: City, command: Str) -> CommandResult {
+  run_on(city.tracts, city.corners, command)
+}
+
 test "a map that's too small to show anything" with scenarios {
-  with_files(
-    "{header}a,10,100,2\nb,30,100,2\nc,80,100,2\nd,,100,\ne,0,0,12\n",
-    three_triangles,
-    () => {
-      expect run_command("tracts corners --fdr 0.1 --seed 7") == CommandResult {
-        stdout: """
-          No hot or cold areas: no part of the map stands out from chance.
-          Tested 2 tracts. The overall rate is 40.0%.
+  table = "{header}a,10,100,2\nb,30,100,2\nc,80,100,2\nd,,100,\ne,0,0,12\n"
+  expect run_on(table, three_triangles, "tracts corners --fdr 0.1 --seed 7") == CommandResult {
+    stdout: """
+      No hot or cold areas: no part of the map stands out from chance.
+      Tested 2 tracts. The overall rate is 40.0%.
 
-          Not tested, suppressed: d
-          Not tested, no people: e
-          Not tested, no neighbors: c
+      Not tested, suppressed: d
+      Not tested, no people: e
+      Not tested, no neighbors: c
 
-          Method: local Moran tests of steadied rates against 99,999 shuffled maps (seed
-          7), corrected for 2 tests at a false discovery rate of 10%. The table has no
-          population_moe column, so populations were taken as exact.
+      Method: local Moran tests of steadied rates against 99,999 shuffled maps (seed
+      7), corrected for 2 tests at a false discovery rate of 10%. The table has no
+      population_moe column, so populations were taken as exact.
 
-          """,
-      }
-    },
-  )
+      """,
+  }
 }
 
 test "the CSV leaves blank what isn't known or wasn't tested" with scenarios {
@@ -318,12 +312,6 @@ test "damaged input is studied or refused, and never crashes" (
   })
 }
 
-table Kind   | cells: Str {
-  studied    | "100,1000,10"
-  suppressed | ",1000,10"
-  no_people  | "0,0,0"
-}
-
 // A square tract beside the city of `hot_place`, or away from it.
 data OtherTract { kind: Kind, x: Int, y: Int }
 
@@ -335,29 +323,23 @@ fn hot_place(
   left_of: fn(Int) -> Int,
   others: [OtherTract] = [],
 ) -> Text {
-  var table: Text = header, corners = "tract,x,y\n", place = ""
-  for at, other in others {
-    table += "other {at},{other.kind.cells}\n"
-    corners += square_corners("other {at}", other.x, other.y)
-  }
-
-  for x in 0..18 {
-    for y in 0..6 {
+  var city = grid_city(
+    header,
+    18,
+    6,
+    (x, y) => {
       count = if hot_from <= x < hot_from + 3 and 1 <= y < 5 { 500 + y } else { 100 }
-      table += "{x}/{y},{if is_suppressed(x) { "" } else { "{count}" }},1000,10\n"
-      for (right, up) in [(0, 0), (1, 0), (1, 1), (0, 1)] {
-        corners += "{x}/{y},{left_of(x + right)},{y + up}\n"
-      }
-    }
+      if is_suppressed(x) { Kind.suppressed.cells } else { "{count},1000,10" }
+    },
+    (x, y) => Outline { ..square_at(x, y), left: left_of(x), right: left_of(x + 1) },
+  )
+  for at, other in others {
+    city.add("other {at}", other.kind.cells, square_at(other.x, other.y))
   }
 
-  with_files(table, corners, () => {
-    report = run_command("tracts corners --shuffles 9999 --redraws 1").stdout
-    row = report.lines().first_where(line => line.starts_with("hot 1 ")) else panic("{report}")
-    place = row.words().list()[2]
-  })
-
-  place
+  printed = run_on_city(city, "tracts corners --shuffles 9999 --redraws 1").stdout
+  row = printed.lines().first_where(line => line.starts_with("hot 1 ")) else panic("{printed}")
+  row.words().list()[2]
 }
 
 test "an area in the east is still there when the west is suppressed" with scenarios {
@@ -420,114 +402,82 @@ test "a suppressed tract joins others to the city, and one with no people doesn'
   expect eastern_place(row_of(1, :no_people, 18) + row_of(10, :studied, 19)) == "east"
 }
 
-fn square_corners(id: Str, x: Int, y: Int) -> Text {
-  "{id},{x},{y}\n{id},{x + 1},{y}\n{id},{x + 1},{y + 1}\n{id},{x},{y + 1}\n"
-}
-
-// Runs `scene` on a city of squares. A tract's id is its column and its row, as in 0405.
-fn with_city(columns: Str, width: Int, height: Int, cells_at: fn(Int, Int) -> Text, scene: fn()) {
-  var table: Text = columns, corners = "tract,x,y\n"
-  for x in 0..width {
-    for y in 0..height {
-      id = "{x.zero_pad(2)}{y.zero_pad(2)}"
-      table += "{id},{cells_at(x, y)}\n"
-      corners += square_corners(id, x, y)
-    }
-  }
-
-  with_files(table, corners, scene)
-}
-
 test "a hot area on an even map is given with its margin" with scenarios {
   set_time_limit(120s)
-  with_city(
-    header,
-    12,
-    12,
-    (x, y) => if 4 <= x < 7 and 4 <= y < 7 { "1000,4000,250" } else { "480,4000,200" },
-    () => {
-      expect run_command("tracts corners") == CommandResult {
-        stdout: """
-          Found 1 hot area and 0 cold areas.
-          Tested 144 tracts. The overall rate is 12.8%.
+  city = grid_city(header, 12, 12, (x, y) => if 4 <= x < 7 and 4 <= y < 7 {
+    "1000,4000,250"
+  } else {
+    "480,4000,200"
+  })
 
-          Area   Centered  Tracts  Population   Rate  Margin    Survives
-          hot 1  middle         5      20,000  25.0%   ±2.8%  200 of 200
+  expect run_on_city(city, "tracts corners") == CommandResult {
+    stdout: """
+      Found 1 hot area and 0 cold areas.
+      Tested 144 tracts. The overall rate is 12.8%.
 
-          hot 1: 0405, 0504, 0505, 0506, 0605
+      Area   Centered  Tracts  Population   Rate  Margin    Survives
+      hot 1  middle         5      20,000  25.0%   ±2.8%  200 of 200
 
-          Method: local Moran tests of steadied rates against 99,999 shuffled maps (seed
-          1), corrected for 144 tests at a false discovery rate of 5%. An area survives a
-          redraw of the estimates if more than half of its tracts keep their label. The
-          table has no population_moe column, so populations were taken as exact.
+      hot 1: 0405, 0504, 0505, 0506, 0605
 
-          """,
-      }
-    },
-  )
+      Method: local Moran tests of steadied rates against 99,999 shuffled maps (seed
+      1), corrected for 144 tests at a false discovery rate of 5%. An area survives a
+      redraw of the estimates if more than half of its tracts keep their label. The
+      table has no population_moe column, so populations were taken as exact.
+
+      """,
+  }
 }
 
 test "each area's margin comes from the Bureau's formula that suits it" with scenarios {
   set_time_limit(120s)
-  with_city(
-    "tract,count,population,count_moe,population_moe\n",
-    9,
-    7,
-    (x, y) => match (x, y) {
-      (0..=2, 2..=4) => "40,4000,30,400"
-      (6..=8, 2..=4) => "2400,4000,150,400"
-      else => "1200,4000,200,400"
-    },
-    () => {
-      expect run_command("tracts corners") == CommandResult {
-        stdout: """
-          Found 1 hot area and 1 cold area.
-          Tested 63 tracts. The overall rate is 30.1%.
+  city = grid_city(full_header, 9, 7, (x, y) => match (x, y) {
+    (0..=2, 2..=4) => "40,4000,30,400"
+    (6..=8, 2..=4) => "2400,4000,150,400"
+    else => "1200,4000,200,400"
+  })
 
-          Area    Centered  Tracts  Population   Rate  Margin    Survives
-          hot 1   east           5      20,000  60.0%   ±3.2%  200 of 200
-          cold 1  west           5      20,000   1.0%  ±0.33%  200 of 200
+  expect run_on_city(city, "tracts corners") == CommandResult {
+    stdout: """
+      Found 1 hot area and 1 cold area.
+      Tested 63 tracts. The overall rate is 30.1%.
 
-          hot 1: 0603, 0702, 0703, 0704, 0803
-          cold 1: 0003, 0102, 0103, 0104, 0203
+      Area    Centered  Tracts  Population   Rate  Margin    Survives
+      hot 1   east           5      20,000  60.0%   ±3.2%  200 of 200
+      cold 1  west           5      20,000   1.0%  ±0.33%  200 of 200
 
-          Method: local Moran tests of steadied rates against 99,999 shuffled maps (seed
-          1), corrected for 63 tests at a false discovery rate of 5%. An area survives a
-          redraw of the estimates if more than half of its tracts keep their label.
+      hot 1: 0603, 0702, 0703, 0704, 0803
+      cold 1: 0003, 0102, 0103, 0104, 0203
 
-          """,
-      }
-    },
-  )
+      Method: local Moran tests of steadied rates against 99,999 shuffled maps (seed
+      1), corrected for 63 tests at a false discovery rate of 5%. An area survives a
+      redraw of the estimates if more than half of its tracts keep their label.
+
+      """,
+  }
 }
 
 test "an area of exact counts has a margin of zero" with scenarios {
   set_time_limit(120s)
-  with_city(
-    header,
-    9,
-    7,
-    (x, y) => if x >= 6 and 2 <= y < 5 { "30,4000,0" } else { "2,4000,0" },
-    () => {
-      expect run_command("tracts corners") == CommandResult {
-        stdout: """
-          Found 1 hot area and 0 cold areas.
-          Tested 63 tracts. The overall rate is 0.15%.
+  city =
+    grid_city(header, 9, 7, (x, y) => if x >= 6 and 2 <= y < 5 { "30,4000,0" } else { "2,4000,0" })
+  expect run_on_city(city, "tracts corners") == CommandResult {
+    stdout: """
+      Found 1 hot area and 0 cold areas.
+      Tested 63 tracts. The overall rate is 0.15%.
 
-          Area   Centered  Tracts  Population   Rate  Margin    Survives
-          hot 1  east           5      20,000  0.75%   ±0.0%  200 of 200
+      Area   Centered  Tracts  Population   Rate  Margin    Survives
+      hot 1  east           5      20,000  0.75%   ±0.0%  200 of 200
 
-          hot 1: 0603, 0702, 0703, 0704, 0803
+      hot 1: 0603, 0702, 0703, 0704, 0803
 
-          Method: local Moran tests of steadied rates against 99,999 shuffled maps (seed
-          1), corrected for 63 tests at a false discovery rate of 5%. An area survives a
-          redraw of the estimates if more than half of its tracts keep their label. The
-          table has no population_moe column, so populations were taken as exact.
+      Method: local Moran tests of steadied rates against 99,999 shuffled maps (seed
+      1), corrected for 63 tests at a false discovery rate of 5%. An area survives a
+      redraw of the estimates if more than half of its tracts keep their label. The
+      table has no population_moe column, so populations were taken as exact.
 
-          """,
-      }
-    },
-  )
+      """,
+  }
 }
 
 // The counts, populations and margins of a city of 8 by 8 tracts, in the order of their ids.
@@ -551,39 +501,31 @@ const noisy_city: List<Text> = [
 ]
 
 test "areas that half of the redraws lose are named as doubtful" with scenarios {
-  with_city(
-    header,
-    8,
-    8,
-    (x, y) => noisy_city[8 * x + y],
-    () => {
-      expect run_command("tracts corners --redraws 10") == CommandResult {
-        stdout: """
-          Found 1 hot area and 2 cold areas.
-          Tested 64 tracts. The overall rate is 20.6%.
-          Doubtful, lost in half or more of the redraws: cold 1, cold 2
+  city = grid_city(header, 8, 8, (x, y) => noisy_city[8 * x + y])
+  expect run_on_city(city, "tracts corners --redraws 10") == CommandResult {
+    stdout: """
+      Found 1 hot area and 2 cold areas.
+      Tested 64 tracts. The overall rate is 20.6%.
+      Doubtful, lost in half or more of the redraws: cold 1, cold 2
 
-          Area    Centered   Tracts  Population   Rate  Margin  Survives
-          hot 1   east            5      21,220  35.8%   ±3.2%  10 of 10
-          cold 1  north           2       5,629  11.3%   ±4.2%   2 of 10
-          cold 2  northwest       1       5,926  13.9%   ±4.4%   5 of 10
+      Area    Centered   Tracts  Population   Rate  Margin  Survives
+      hot 1   east            5      21,220  35.8%   ±3.2%  10 of 10
+      cold 1  north           2       5,629  11.3%   ±4.2%   2 of 10
+      cold 2  northwest       1       5,926  13.9%   ±4.4%   5 of 10
 
-          hot 1: 0603, 0604, 0605, 0606, 0703
-          cold 1: 0306, 0307
-          cold 2: 0106
+      hot 1: 0603, 0604, 0605, 0606, 0703
+      cold 1: 0306, 0307
+      cold 2: 0106
 
-          Method: local Moran tests of steadied rates against 99,999 shuffled maps (seed
-          1), corrected for 64 tests at a false discovery rate of 5%. An area survives a
-          redraw of the estimates if more than half of its tracts keep their label. The
-          table has no population_moe column, so populations were taken as exact.
+      Method: local Moran tests of steadied rates against 99,999 shuffled maps (seed
+      1), corrected for 64 tests at a false discovery rate of 5%. An area survives a
+      redraw of the estimates if more than half of its tracts keep their label. The
+      table has no population_moe column, so populations were taken as exact.
 
-          """,
-      }
-    },
-  )
+      """,
+  }
 }
 
-const side_header = "tract,count,population,count_moe,population_moe,side\n"
 const by_side = "tracts corners --redraws 10 --districts side"
 
 // This city is 8 by 8 too. Its east is higher, though no tract's surroundings stand out.
@@ -608,36 +550,29 @@ const tilted_city: List<Text> = [
 
 test "a district may be higher or lower on a map with no areas" with scenarios {
   sides = ["west", "west", "middle", "middle", "middle", "east", "east", "east"]
-  with_city(
-    side_header,
-    8,
-    8,
-    (x, y) => "{tilted_city[8 * x + y]},0,{sides[x]}",
-    () => {
-      expect run_command(by_side) == CommandResult {
-        stdout: """
-          No hot or cold areas, but see the districts below.
-          Tested 63 tracts. The overall rate is 14.9%.
+  city = grid_city(side_header, 8, 8, (x, y) => "{tilted_city[8 * x + y]},0,{sides[x]}")
+  expect run_on_city(city, by_side) == CommandResult {
+    stdout: """
+      No hot or cold areas, but see the districts below.
+      Tested 63 tracts. The overall rate is 14.9%.
 
-          Districts, each against the rest of the map (3 tested):
-          District  Finding    Tracts   Rate  Margin   Rest  Margin  Of people  Of count
-          east      higher   23 of 24  18.8%   ±1.2%  12.5%  ±0.83%      38.5%     48.6%
-          middle    unclear  24 of 24  13.4%   ±1.1%  15.8%  ±0.89%      36.5%     32.8%
-          west      lower    16 of 16  11.1%   ±1.2%  16.2%  ±0.83%      25.1%     18.6%
+      Districts, each against the rest of the map (3 tested):
+      District  Finding    Tracts   Rate  Margin   Rest  Margin  Of people  Of count
+      east      higher   23 of 24  18.8%   ±1.2%  12.5%  ±0.83%      38.5%     48.6%
+      middle    unclear  24 of 24  13.4%   ±1.1%  15.8%  ±0.89%      36.5%     32.8%
+      west      lower    16 of 16  11.1%   ±1.2%  16.2%  ±0.83%      25.1%     18.6%
 
-          Not tested, suppressed: 0602
+      Not tested, suppressed: 0602
 
-          Method: local Moran tests of steadied rates against 99,999 shuffled maps (seed
-          1), corrected for 63 tests at a false discovery rate of 5%.
+      Method: local Moran tests of steadied rates against 99,999 shuffled maps (seed
+      1), corrected for 63 tests at a false discovery rate of 5%.
 
-          """,
-      }
+      """,
+  }
 
-      // No district passes at this rate.
-      expect run_command("{by_side} --fdr 0.0001").stdout
-        .starts_with("No hot or cold areas: no part")
-    },
-  )
+  // No district passes at this rate.
+  expect run_on_city(city, "{by_side} --fdr 0.0001").stdout
+    .starts_with("No hot or cold areas: no part")
 }
 
 fn ward_cells(x: Int, y: Int) -> Text {
@@ -652,48 +587,35 @@ fn ward_cells(x: Int, y: Int) -> Text {
   "{count},4000,60,40,{ward}"
 }
 
-fn add_rows(file: Str, rows: Str) {
-  before = read_file(file) else panic("the city has it")
-  write_file(file, "{before}{rows}")
-}
-
 test "an island counts in its district, and a tract in none counts in the rest" with scenarios {
-  with_city(
-    side_header.replace("side", "Ward"),
-    6,
-    6,
-    (x, y) => ward_cells(x, y),
-    () => {
-      add_rows("tracts", "9901,610,2000,50,30,N\n")
-      add_rows("corners", "9901,2,9\n9901,3,9\n9901,3,10\n9901,2,10\n")
-      expect run_command("tracts corners --redraws 10 --districts WARD") == CommandResult {
-        stdout: """
-          Found 1 hot area and 1 cold area.
-          Tested 35 tracts. The overall rate is 17.4%.
+  var city = grid_city(side_header.replace("side", "Ward"), 6, 6, (x, y) => ward_cells(x, y))
+  city.add("9901", "610,2000,50,30,N", square_at(2, 9))
+  expect run_on_city(city, "tracts corners --redraws 10 --districts WARD") == CommandResult {
+    stdout: """
+      Found 1 hot area and 1 cold area.
+      Tested 35 tracts. The overall rate is 17.4%.
 
-          Area    Centered   Tracts  Population   Rate  Margin  Survives
-          hot 1   north           5      20,000  30.3%  ±0.66%  10 of 10
-          cold 1  southeast       3      12,000  10.1%  ±0.86%   6 of 10
+      Area    Centered   Tracts  Population   Rate  Margin  Survives
+      hot 1   north           5      20,000  30.3%  ±0.66%  10 of 10
+      cold 1  southeast       3      12,000  10.1%  ±0.86%   6 of 10
 
-          hot 1: 0105, 0205, 0305, 0405, 0505
-          cold 1: 0302, 0401, 0402
+      hot 1: 0105, 0205, 0305, 0405, 0505
+      cold 1: 0302, 0401, 0402
 
-          Districts, each against the rest of the map (2 tested):
-          District  Finding    Tracts   Rate  Margin   Rest  Margin  Of people  Of count
-          N         higher   13 of 13  30.4%  ±0.42%  10.4%  ±0.31%      35.2%     61.4%
-          S         lower    17 of 17  10.4%  ±0.36%  23.9%  ±0.35%      47.9%     28.5%
+      Districts, each against the rest of the map (2 tested):
+      District  Finding    Tracts   Rate  Margin   Rest  Margin  Of people  Of count
+      N         higher   13 of 13  30.4%  ±0.42%  10.4%  ±0.31%      35.2%     61.4%
+      S         lower    17 of 17  10.4%  ±0.36%  23.9%  ±0.35%      47.9%     28.5%
 
-          Not tested, no people: 0000
-          Not tested, no neighbors: 9901
+      Not tested, no people: 0000
+      Not tested, no neighbors: 9901
 
-          Method: local Moran tests of steadied rates against 99,999 shuffled maps (seed
-          1), corrected for 35 tests at a false discovery rate of 5%. An area survives a
-          redraw of the estimates if more than half of its tracts keep their label.
+      Method: local Moran tests of steadied rates against 99,999 shuffled maps (seed
+      1), corrected for 35 tests at a false discovery rate of 5%. An area survives a
+      redraw of the estimates if more than half of its tracts keep their label.
 
-          """,
-      }
-    },
-  )
+      """,
+  }
 }
 
 const patchy_city: List<Text> = [
@@ -716,73 +638,60 @@ const patchy_city: List<Text> = [
 ]
 
 test "districts with too little to go on are listed, but not tested" with scenarios {
-  with_city(
-    side_header,
-    4,
-    4,
-    (x, y) => patchy_city[4 * x + y],
-    () => {
-      expect run_command(by_side) == CommandResult {
-        stdout: """
-          No hot or cold areas: the rates differ no more, on the whole, than small
-          populations and margins of error would explain.
-          Tested 10 tracts. The overall rate is 11.0%.
+  city = grid_city(side_header, 4, 4, (x, y) => patchy_city[4 * x + y])
+  expect run_on_city(city, by_side) == CommandResult {
+    stdout: """
+      No hot or cold areas: the rates differ no more, on the whole, than small
+      populations and margins of error would explain.
+      Tested 10 tracts. The overall rate is 11.0%.
 
-          Districts, each against the rest of the map (2 tested):
-          District  Finding     Tracts   Rate  Margin   Rest  Margin  Of people  Of count
-          mill      unclear     2 of 3  12.4%   ±4.9%  10.7%   ±2.5%      20.0%     22.5%
-          harbor    not tested  2 of 4  11.2%   ±4.9%  11.0%   ±2.5%      20.0%     20.3%
-          park      not tested  1 of 1  11.2%   ±7.0%  11.0%   ±2.3%      10.0%     10.2%
-          old town  unclear     5 of 5  10.4%   ±3.1%  11.7%   ±3.1%      50.0%     47.1%
-          airport   not tested  0 of 0      -       -  11.0%   ±2.2%          -         -
-          quarry    not tested  0 of 2      -       -  11.0%   ±2.2%          -         -
+      Districts, each against the rest of the map (2 tested):
+      District  Finding     Tracts   Rate  Margin   Rest  Margin  Of people  Of count
+      mill      unclear     2 of 3  12.4%   ±4.9%  10.7%   ±2.5%      20.0%     22.5%
+      harbor    not tested  2 of 4  11.2%   ±4.9%  11.0%   ±2.5%      20.0%     20.3%
+      park      not tested  1 of 1  11.2%   ±7.0%  11.0%   ±2.3%      10.0%     10.2%
+      old town  unclear     5 of 5  10.4%   ±3.1%  11.7%   ±3.1%      50.0%     47.1%
+      airport   not tested  0 of 0      -       -  11.0%   ±2.2%          -         -
+      quarry    not tested  0 of 2      -       -  11.0%   ±2.2%          -         -
 
-          Not tested, suppressed: 0000, 0001, 0100, 0200, 0201
-          Not tested, no people: 0202
+      Not tested, suppressed: 0000, 0001, 0100, 0200, 0201
+      Not tested, no people: 0202
 
-          Method: local Moran tests of steadied rates against 99,999 shuffled maps (seed
-          1), corrected for 10 tests at a false discovery rate of 5%.
+      Method: local Moran tests of steadied rates against 99,999 shuffled maps (seed
+      1), corrected for 10 tests at a false discovery rate of 5%.
 
-          """,
-      }
-    },
-  )
+      """,
+  }
 }
 
 test "a district of zeros isn't lower where most of the map is zero" with scenarios {
-  with_city(
-    side_header,
-    8,
-    8,
-    (x, y) => match (x, y) {
-      (0, _) => "0,7000,12,0,heights"
-      (6..=7, 5..=7) => "600,2000,80,0,enclave"
-      else => "0,900,12,0,"
-    },
-    () => {
-      expect run_command(by_side) == CommandResult {
-        stdout: """
-          Found 1 hot area and 0 cold areas.
-          Tested 64 tracts. The overall rate is 3.2%.
+  city = grid_city(side_header, 8, 8, (x, y) => match (x, y) {
+    (0, _) => "0,7000,12,0,heights"
+    (6..=7, 5..=7) => "600,2000,80,0,enclave"
+    else => "0,900,12,0,"
+  })
 
-          Area   Centered   Tracts  Population   Rate  Margin  Survives
-          hot 1  northeast       5      10,000  30.0%   ±1.8%  10 of 10
+  expect run_on_city(city, by_side) == CommandResult {
+    stdout: """
+      Found 1 hot area and 0 cold areas.
+      Tested 64 tracts. The overall rate is 3.2%.
 
-          hot 1: 0606, 0607, 0705, 0706, 0707
+      Area   Centered   Tracts  Population   Rate  Margin  Survives
+      hot 1  northeast       5      10,000  30.0%   ±1.8%  10 of 10
 
-          Districts, each against the rest of the map (2 tested):
-          District  Finding  Tracts   Rate   Margin  Rest   Margin  Of people  Of count
-          enclave   higher   6 of 6  30.0%    ±1.6%  0.0%  ±0.090%      10.6%    100.0%
-          heights   unclear  8 of 8   0.0%  ±0.061%  6.3%   ±0.37%      49.6%      0.0%
+      hot 1: 0606, 0607, 0705, 0706, 0707
 
-          Method: local Moran tests of steadied rates against 99,999 shuffled maps (seed
-          1), corrected for 64 tests at a false discovery rate of 5%. An area survives a
-          redraw of the estimates if more than half of its tracts keep their label.
+      Districts, each against the rest of the map (2 tested):
+      District  Finding  Tracts   Rate   Margin  Rest   Margin  Of people  Of count
+      enclave   higher   6 of 6  30.0%    ±1.6%  0.0%  ±0.090%      10.6%    100.0%
+      heights   unclear  8 of 8   0.0%  ±0.061%  6.3%   ±0.37%      49.6%      0.0%
 
-          """,
-      }
-    },
-  )
+      Method: local Moran tests of steadied rates against 99,999 shuffled maps (seed
+      1), corrected for 64 tests at a false discovery rate of 5%. An area survives a
+      redraw of the estimates if more than half of its tracts keep their label.
+
+      """,
+  }
 }
 
 test "a district with no rest, on a map with no count, has no such figures" with scenarios {
@@ -806,23 +715,16 @@ test "districts are tested though no tracts touch, and can't command the termina
 
 test "a missing column, or names that differ only in case, exit with 1" with scenarios {
   sides = ["West", "West", "East", "east"]
-  with_city(
-    side_header,
-    2,
-    2,
-    (x, y) => "100,1000,30,0,{sides[2 * x + y]}",
-    () => {
-      expect run_command("tracts corners --districts side") == CommandResult {
-        exit_code: 1,
-        stderr: "hotspots: tracts: the districts \"East\" and \"east\" differ only in case\n",
-      }
+  city = grid_city(side_header, 2, 2, (x, y) => "100,1000,30,0,{sides[2 * x + y]}")
+  expect run_on_city(city, "tracts corners --districts side") == CommandResult {
+    exit_code: 1,
+    stderr: "hotspots: tracts: the districts \"East\" and \"east\" differ only in case\n",
+  }
 
-      expect run_command("tracts corners --districts ward") == CommandResult {
-        exit_code: 1,
-        stderr: "hotspots: tracts: the first line has to name a column \"ward\"\n",
-      }
-    },
-  )
+  expect run_on_city(city, "tracts corners --districts ward") == CommandResult {
+    exit_code: 1,
+    stderr: "hotspots: tracts: the first line has to name a column \"ward\"\n",
+  }
 }
 
 test "naming districts adds their section, and changes no area or survival" (seed: u8)
@@ -830,75 +732,55 @@ test "naming districts adds their section, and changes no area or survival" (see
   set_time_limit(120s)
   var rng = random.new(seed)
   sides = List.filled_by(64, _ => ["", "a", "b", "c"][rng.below(4)])
-  with_city(
-    side_header,
-    8,
-    8,
-    (x, y) => "{noisy_city[8 * x + y]},0,{sides[8 * x + y]}",
-    () => {
-      command = "tracts corners --shuffles 999 --redraws 3 --fdr 0.2 --seed {seed}"
-      plain = run_command(command).stdout
-      expect plain.contains("hot 1: ")
-      named = run_command("{command} --districts side").stdout
-      var sections = named.split_text("\n\n").list()
-      expect sections.remove(3).starts_with("Districts")
-      expect sections.join("\n\n") == plain
-    },
-  )
+  city = grid_city(side_header, 8, 8, (x, y) => "{noisy_city[8 * x + y]},0,{sides[8 * x + y]}")
+  command = "tracts corners --shuffles 999 --redraws 3 --fdr 0.2 --seed {seed}"
+  plain = run_on_city(city, command).stdout
+  expect plain.contains("hot 1: ")
+  named = run_on_city(city, "{command} --districts side").stdout
+  var sections = named.split_text("\n\n").list()
+  expect sections.remove(3).starts_with("Districts")
+  expect sections.join("\n\n") == plain
 }
 
 const side_rows = "tracts corners --csv --districts side"
 
 test "the districts' CSV leaves blank the figures that are missing" with scenarios {
-  with_city(
-    side_header,
-    4,
-    4,
-    (x, y) => patchy_city[4 * x + y],
-    () => {
-      expect run_command(side_rows) == CommandResult {
-        stdout: """
-          district,finding,tracts,suppressed,count,population,rate,margin,rest_rate,rest_margin,p_value
-          mill,unclear,2,1,248,2000,0.124,0.0494974747,0.106875,0.0247487373,1
-          harbor,not_tested,2,2,224,2000,0.112,0.0494974747,0.109875,0.0247487373,
-          park,not_tested,1,0,112,1000,0.112,0.07,0.1101111111,0.0233333333,
-          old town,unclear,5,0,519,5000,0.1038,0.0313049517,0.1168,0.0313049517,1
-          airport,not_tested,0,0,,,,,0.1103,0.0221359436,
-          quarry,not_tested,0,2,,,,,0.1103,0.0221359436,
+  city = grid_city(side_header, 4, 4, (x, y) => patchy_city[4 * x + y])
+  expect run_on_city(city, side_rows) == CommandResult {
+    stdout: """
+      district,finding,tracts,suppressed,count,population,rate,margin,rest_rate,rest_margin,p_value
+      mill,unclear,2,1,248,2000,0.124,0.0494974747,0.106875,0.0247487373,1
+      harbor,not_tested,2,2,224,2000,0.112,0.0494974747,0.109875,0.0247487373,
+      park,not_tested,1,0,112,1000,0.112,0.07,0.1101111111,0.0233333333,
+      old town,unclear,5,0,519,5000,0.1038,0.0313049517,0.1168,0.0313049517,1
+      airport,not_tested,0,0,,,,,0.1103,0.0221359436,
+      quarry,not_tested,0,2,,,,,0.1103,0.0221359436,
 
-          """,
-      }
-    },
-  )
+      """,
+  }
 }
 
 test "a district's p-value is the larger of the shuffles' and the margins'" with scenarios {
   set_time_limit(120s)
-  with_city(
-    side_header,
-    8,
-    8,
-    (x, y) => match (x, y) {
-      (0..=1, _) => "{1500 + 8 * x + y},4000,2400,0,hill"
-      (2, _) => "{56 + y},4000,20,0,canal"
-      (3, 0) => "14000,40000,300,0,docks"
-      (3, _) => "{54 + y},400,10,0,docks"
-      else => "{750 + 3 * ((x + y) % 7)},4000,100,0,"
-    },
-    () => {
-      expect run_command(side_rows) == CommandResult {
-        stdout: """
-          district,finding,tracts,suppressed,count,population,rate,margin,rest_rate,rest_margin,p_value
-          hill,unclear,16,0,24120,64000,0.376875,0.15,0.1931903353,0.0031723403,0.0440139285
-          docks,unclear,8,0,14406,42800,0.336588785,0.0070365516,0.2182723214,0.0429322259,1
-          canal,lower,8,0,476,32000,0.014875,0.001767767,0.2675596252,0.0409768605,0.00002
+  city = grid_city(side_header, 8, 8, (x, y) => match (x, y) {
+    (0..=1, _) => "{1500 + 8 * x + y},4000,2400,0,hill"
+    (2, _) => "{56 + y},4000,20,0,canal"
+    (3, 0) => "14000,40000,300,0,docks"
+    (3, _) => "{54 + y},400,10,0,docks"
+    else => "{750 + 3 * ((x + y) % 7)},4000,100,0,"
+  })
 
-          """,
-      }
+  expect run_on_city(city, side_rows) == CommandResult {
+    stdout: """
+      district,finding,tracts,suppressed,count,population,rate,margin,rest_rate,rest_margin,p_value
+      hill,unclear,16,0,24120,64000,0.376875,0.15,0.1931903353,0.0031723403,0.0440139285
+      docks,unclear,8,0,14406,42800,0.336588785,0.0070365516,0.2182723214,0.0429322259,1
+      canal,lower,8,0,476,32000,0.014875,0.001767767,0.2675596252,0.0409768605,0.00002
 
-      expect run_command("{side_rows} --shuffles 199").stdout.ends_with(",0.01\n")
-    },
-  )
+      """,
+  }
+
+  expect run_on_city(city, "{side_rows} --shuffles 199").stdout.ends_with(",0.01\n")
 }
 
 test "a spreadsheet can't run a district's name" with scenarios {
@@ -910,39 +792,19 @@ test "a spreadsheet can't run a district's name" with scenarios {
 
 test "no figure of any district changes when the rows are shuffled" (seed: u8) with scenarios {
   set_time_limit(120s)
-  with_city(
-    side_header,
-    8,
-    8,
-    (x, y) => "{tilted_city[8 * x + y]},0,{y / 2}",
-    () => {
-      command = "{side_rows} --shuffles 999 --redraws 1"
-      before = run_command(command)
-      expect before.stdout.lines().size == 5
-      var rng = random.new(seed)
-      table = read_file("tracts") else panic("the city has it")
-      write_file("tracts", with_tracts_shuffled(table, edit rng))
-      expect run_command(command) == before
-      expect run_command("{command} --seed 2") != before
-    },
-  )
+  city = grid_city(side_header, 8, 8, (x, y) => "{tilted_city[8 * x + y]},0,{y / 2}")
+  with_files(city.tracts, city.corners, () => {
+    command = "{side_rows} --shuffles 999 --redraws 1"
+    before = run_command(command)
+    expect before.stdout.lines().size == 5
+    var rng = random.new(seed)
+    write_file("tracts", with_tracts_shuffled(city.tracts, edit rng))
+    expect run_command(command) == before
+    expect run_command("{command} --seed 2") != before
+  })
 }
 
-// Runs `scene` on a city of squares, whose `rows` go up each column in turn. A tract's id is its
-// column and its row, counted from 1.
-fn with_small_city(columns: Str, height: Int, rows: [Text], scene: fn()) {
-  var table = "tract,{columns}\n", corners = "tract,x,y\n"
-  for at, cells in rows {
-    (x, y) = (at / height, at % height)
-    id = "{x + 1}{y + 1}"
-    table += "{id},{cells}\n"
-    corners += square_corners(id, x, y)
-  }
-
-  with_files(table, corners, scene)
-}
-
-const children_columns = "boys,girls,boys_moe,girls_moe,population,population_moe"
+const children_header = "tract,boys,girls,boys_moe,girls_moe,population,population_moe\n"
 
 const boys_and_girls: List<Text> = [
   "49,46", "53,57", "44,42", "57,50", "49,48", "57,57",
@@ -955,24 +817,23 @@ const boys_and_girls: List<Text> = [
 
 test "a hot area is found in the total of two columns" with scenarios {
   set_time_limit(120s)
-  with_small_city(children_columns, 6, boys_and_girls.map(counts => "{counts},9,12,1000,0"), () => {
-    expect run_command("tracts corners --count boys,girls") == CommandResult {
-      stdout: """
-        Found 1 hot area and 0 cold areas.
-        Tested 36 tracts. The overall rate is 17.5%.
+  city = grid_city(children_header, 6, 6, (x, y) => "{boys_and_girls[6 * x + y]},9,12,1000,0")
+  expect run_on_city(city, "tracts corners --count boys,girls") == CommandResult {
+    stdout: """
+      Found 1 hot area and 0 cold areas.
+      Tested 36 tracts. The overall rate is 17.5%.
 
-        Area   Centered   Tracts  Population   Rate  Margin    Survives
-        hot 1  northeast       4       4,000  39.6%  ±0.75%  200 of 200
+      Area   Centered   Tracts  Population   Rate  Margin    Survives
+      hot 1  northeast       4       4,000  39.6%  ±0.75%  200 of 200
 
-        hot 1: 54, 55, 56, 65
+      hot 1: 0403, 0404, 0405, 0504
 
-        Method: local Moran tests of steadied rates against 99,999 shuffled maps (seed
-        1), corrected for 36 tests at a false discovery rate of 5%. An area survives a
-        redraw of the estimates if more than half of its tracts keep their label.
+      Method: local Moran tests of steadied rates against 99,999 shuffled maps (seed
+      1), corrected for 36 tests at a false discovery rate of 5%. An area survives a
+      redraw of the estimates if more than half of its tracts keep their label.
 
-        """,
-    }
-  })
+      """,
+  }
 }
 
 const three_ages: List<Text> = [
@@ -985,76 +846,75 @@ const three_ages: List<Text> = [
 test "districts are compared by the total, however its columns are typed" with scenarios {
   columns = "Young,middle,old,Young_moe,middle_moe,old_moe,population,population_moe,side"
   rows = List.filled_by(16, at => "{three_ages[at]},20,21,23,1000,30,{["west", "east"][at / 8]}")
-  with_small_city(columns, 4, rows, () => {
-    expect run_command("{side_rows} --count 'OLD, young ,Middle'") == CommandResult {
-      stdout: """
-        district,finding,tracts,suppressed,count,population,rate,margin,rest_rate,rest_margin,p_value
-        east,higher,8,0,1921,8000,0.240125,0.0128360137,0.13075,0.0130125612,0.00022
-        west,lower,8,0,1046,8000,0.13075,0.0130125612,0.240125,0.0128360137,0.0002
-
-        """,
-    }
+  city = grid_city("tract,{columns}\n", 4, 4, (x, y) => {
+    "{three_ages[4 * x + y]},20,21,23,1000,30,{["west", "east"][x / 2]}"
   })
+
+  expect run_on_city(city, "{side_rows} --count 'OLD, young ,Middle'") == CommandResult {
+    stdout: """
+      district,finding,tracts,suppressed,count,population,rate,margin,rest_rate,rest_margin,p_value
+      east,higher,8,0,1921,8000,0.240125,0.0128360137,0.13075,0.0130125612,0.00022
+      west,lower,8,0,1046,8000,0.13075,0.0130125612,0.240125,0.0128360137,0.0002
+
+      """,
+  }
 }
 
 test "count and count_moe are neither needed nor read if another column is named" with scenarios {
   rows = [100, 110, 90].map(poor => "5000,{poor},40,1000")
-  with_small_city("count,poor,poor_moe,population", 1, rows, () => {
-    expect run_command("tracts corners --count poor --csv") == CommandResult {
-      stdout: """
-        tract,label,area,rate,steadied_rate,neighbors,moran_i,p_value,survival
-        11,not_significant,,0.1,0.1,1,,1,
-        21,not_significant,,0.11,0.1,2,,1,
-        31,not_significant,,0.09,0.1,1,,1,
+  city = grid_city("tract,count,poor,poor_moe,population\n", 3, 1, (x, _) => rows[x])
+  expect run_on_city(city, "tracts corners --count poor --csv") == CommandResult {
+    stdout: """
+      tract,label,area,rate,steadied_rate,neighbors,moran_i,p_value,survival
+      0000,not_significant,,0.1,0.1,1,,1,
+      0100,not_significant,,0.11,0.1,2,,1,
+      0200,not_significant,,0.09,0.1,1,,1,
 
-        """,
-    }
-  })
+      """,
+  }
 }
 
 test "count may be one of the columns that are added up" with scenarios {
   rows: List<Text> = [
     "30,30,70,40,1000,0", "0,14,120,48,1000,0", "80,48,0,14,1000,0", "0,12,0,12,0,12",
   ]
-  with_small_city("count,count_moe,extra,extra_moe,population,population_moe", 1, rows, () => {
-    expect run_command("tracts corners --count count,extra --csv") == CommandResult {
-      stdout: """
-        tract,label,area,rate,steadied_rate,neighbors,moran_i,p_value,survival
-        11,not_significant,,0.1,0.1,1,,1,
-        21,not_significant,,0.12,0.1,2,,1,
-        31,not_significant,,0.08,0.1,1,,1,
-        41,no_people,,,,,,,
+  columns = "count,count_moe,extra,extra_moe,population,population_moe"
+  city = grid_city("tract,{columns}\n", 4, 1, (x, _) => rows[x])
+  expect run_on_city(city, "tracts corners --count count,extra --csv") == CommandResult {
+    stdout: """
+      tract,label,area,rate,steadied_rate,neighbors,moran_i,p_value,survival
+      0000,not_significant,,0.1,0.1,1,,1,
+      0100,not_significant,,0.12,0.1,2,,1,
+      0200,not_significant,,0.08,0.1,1,,1,
+      0300,no_people,,,,,,,
 
-        """,
-    }
-  })
+      """,
+  }
 }
 
 test "a total above the population, or a missing column, exits with 1" with scenarios {
-  with_small_city(children_columns, 1, ["60,41,9,12,100,0", "10,10,9,12,100,0"], () => {
-    expect run_command("tracts corners --count boys,girls") == CommandResult {
-      exit_code: 1,
-      stderr: "hotspots: tracts: line 2: the count, 101, is more than the population, 100\n",
-    }
+  city = grid_city(children_header, 2, 1, (x, _) => ["60,41,9,12,100,0", "10,10,9,12,100,0"][x])
+  expect run_on_city(city, "tracts corners --count boys,girls") == CommandResult {
+    exit_code: 1,
+    stderr: "hotspots: tracts: line 2: the count, 101, is more than the population, 100\n",
+  }
 
-    write_file("tracts", "tract,boys,boys_moe,girls,population\n11,20,9,20,100\n21,10,9,10,100\n")
-    expect run_command("tracts corners --count boys,girls") == CommandResult {
-      exit_code: 1,
-      stderr: "hotspots: tracts: the first line has to name a column \"girls_moe\"\n",
-    }
-  })
+  table = "tract,boys,boys_moe,girls,population\n0000,20,9,20,100\n0100,10,9,10,100\n"
+  expect run_on(table, city.corners, "tracts corners --count boys,girls") == CommandResult {
+    exit_code: 1,
+    stderr: "hotspots: tracts: the first line has to name a column \"girls_moe\"\n",
+  }
 }
 
 test "a name that's repeated or empty exits with 2" with scenarios {
-  with_small_city(children_columns, 1, ["20,20,9,12,100,0", "10,10,9,12,100,0"], () => {
-    expect run_command("tracts corners --count boys,girls,boys") == CommandResult {
-      exit_code: 2,
-      stderr: "hotspots: --count: the column \"boys\" is named twice\n",
-    }
+  city = grid_city(children_header, 2, 1, (x, _) => ["20,20,9,12,100,0", "10,10,9,12,100,0"][x])
+  expect run_on_city(city, "tracts corners --count boys,girls,boys") == CommandResult {
+    exit_code: 2,
+    stderr: "hotspots: --count: the column \"boys\" is named twice\n",
+  }
 
-    expect run_command("tracts corners --count ''")
-      == CommandResult { exit_code: 2, stderr: "hotspots: --count: a column's name is empty\n" }
-  })
+  expect run_on_city(city, "tracts corners --count ''")
+    == CommandResult { exit_code: 2, stderr: "hotspots: --count: a column's name is empty\n" }
 }
 
 // A cell is none if it's suppressed.
@@ -1096,24 +956,22 @@ test "columns in any order give the answer of totals that are already worked out
   var names: List<Text> = ["a", "b", "c"]
   rng.shuffle(edit names)
   columns = "a,a_moe,b,b_moe,c,c_moe,count,count_moe,population,population_moe,side"
-  with_small_city(columns, 6, rows, () => {
-    for options in ["--csv", "--districts side", "--csv --districts side"] {
-      command = "tracts corners --shuffles 999 --redraws 3 --fdr 0.2 {options}"
-      expected = run_command(command)
-      expect expected.stdout.contains("hot 1") or expected.stdout.contains("east,higher")
-      expect run_command("{command} --count {names.join(",")}") == expected
-    }
-  })
+  city = grid_city("tract,{columns}\n", 6, 6, (x, y) => rows[6 * x + y])
+  for options in ["--csv", "--districts side", "--csv --districts side"] {
+    command = "tracts corners --shuffles 999 --redraws 3 --fdr 0.2 {options}"
+    expected = run_on_city(city, command)
+    expect expected.stdout.contains("hot 1") or expected.stdout.contains("east,higher")
+    expect run_on_city(city, "{command} --count {names.join(",")}") == expected
+  }
 }
 
 test "rounding a total's margin doesn't choose the Bureau's formula" with scenarios {
   // Each is 210 ± 31.5 of 300 ± 45, whose margins just cancel.
-  rows = List.filled<Text>(2, "100,110,18.9,25.2,300,45,210,31.5,all")
-  with_small_city("{children_columns},count,count_moe,side", 1, rows, () => {
-    expected = run_command(side_rows)
-    expect expected.stdout.ends_with(",0.7,0,,,\n")
-    expect run_command("{side_rows} --count boys,girls") == expected
-  })
+  cells = "100,110,18.9,25.2,300,45,210,31.5,all"
+  city = grid_city("{children_header.trim()},count,count_moe,side\n", 2, 1, (_, _) => cells)
+  expected = run_on_city(city, side_rows)
+  expect expected.stdout.ends_with(",0.7,0,,,\n")
+  expect run_on_city(city, "{side_rows} --count boys,girls") == expected
 }
 
 // Returns the cells of a tract whose count is `percent` of a round population. From the ninth
@@ -1143,15 +1001,9 @@ fn report_of_no_area(tested: Int, overall: Str) -> CommandResult {
 
 test "four lone high tracts don't make the larger tracts a cold area" with scenarios {
   set_time_limit(120s)
-  with_city(
-    header,
-    12,
-    12,
-    (x, y) => "{uneven_cells(x, y, percent_with_lone_highs(x, y))},12",
-    () => {
-      expect run_command("tracts corners") == report_of_no_area(144, "2.0%")
-    },
-  )
+  city =
+    grid_city(header, 12, 12, (x, y) => "{uneven_cells(x, y, percent_with_lone_highs(x, y))},12")
+  expect run_on_city(city, "tracts corners") == report_of_no_area(144, "2.0%")
 }
 
 // The counts and populations of a city of 15 by 15 tracts. Five are at about 10%, and the rest were
@@ -1191,59 +1043,44 @@ const spiky_city: List<Text> = [
 
 test "five lone high tracts don't make some small ones a cold area" with scenarios {
   set_time_limit(120s)
-  with_city(
-    header,
-    15,
-    15,
-    (x, y) => "{spiky_city[15 * x + y]},0",
-    () => {
-      expect run_command("tracts corners") == report_of_no_area(225, "0.44%")
-    },
-  )
+  city = grid_city(header, 15, 15, (x, y) => "{spiky_city[15 * x + y]},0")
+  expect run_on_city(city, "tracts corners") == report_of_no_area(225, "0.44%")
 }
 
 test "a real area is found beside lone high tracts, and no false one" with scenarios {
   set_time_limit(120s)
-  with_city(
+  city = grid_city(
     header,
     12,
     12,
     (x, y) => "{uneven_cells(x, y, if x + y < 4 { 60 } else { percent_with_lone_highs(x, y) })},0",
-    () => {
-      expect run_command("tracts corners") == CommandResult {
-        stdout: """
-          Found 1 hot area and 0 cold areas.
-          Tested 144 tracts. The overall rate is 3.8%.
-
-          Area   Centered   Tracts  Population   Rate  Margin    Survives
-          hot 1  southwest       8       8,016  59.9%   ±0.0%  200 of 200
-
-          hot 1: 0000, 0001, 0002, 0100, 0101, 0102, 0200, 0201
-
-          Method: local Moran tests of steadied rates against 99,999 shuffled maps (seed
-          1), corrected for 144 tests at a false discovery rate of 5%. An area survives a
-          redraw of the estimates if more than half of its tracts keep their label. The
-          table has no population_moe column, so populations were taken as exact.
-
-          """,
-      }
-    },
   )
+  expect run_on_city(city, "tracts corners") == CommandResult {
+    stdout: """
+      Found 1 hot area and 0 cold areas.
+      Tested 144 tracts. The overall rate is 3.8%.
+
+      Area   Centered   Tracts  Population   Rate  Margin    Survives
+      hot 1  southwest       8       8,016  59.9%   ±0.0%  200 of 200
+
+      hot 1: 0000, 0001, 0002, 0100, 0101, 0102, 0200, 0201
+
+      Method: local Moran tests of steadied rates against 99,999 shuffled maps (seed
+      1), corrected for 144 tests at a false discovery rate of 5%. An area survives a
+      redraw of the estimates if more than half of its tracts keep their label. The
+      table has no population_moe column, so populations were taken as exact.
+
+      """,
+  }
 }
 
 test "lone high tracts don't make a district of larger tracts lower" with scenarios {
-  with_city(
-    side_header,
-    12,
-    12,
-    (
-      x,
-      y,
-    ) => "{uneven_cells(x, y, percent_with_lone_highs(x, y))},12,0,{if x >= 10 { "shore" } else { "" }}",
-    () => {
-      expect run_command("{side_rows} --shuffles 999").stdout.contains("shore,unclear,24,")
-    },
-  )
+  city = grid_city(side_header, 12, 12, (x, y) => {
+    side = if x >= 10 { "shore" } else { "" }
+    "{uneven_cells(x, y, percent_with_lone_highs(x, y))},12,0,{side}"
+  })
+
+  expect run_on_city(city, "{side_rows} --shuffles 999").stdout.contains("shore,unclear,24,")
 }
 
 // These are Запад and Центр in Windows-1251, and Peñasco in Windows-1252.
@@ -1251,15 +1088,8 @@ const west_in_1251: List<u8> = [0xc7, 0xe0, 0xef, 0xe0, 0xe4]
 const center_in_1251: List<u8> = [0xd6, 0xe5, 0xed, 0xf2, 0xf0]
 const town_in_1252: List<u8> = ['P', 'e', 0xf1, 'a', 's', 'c', 'o']
 
-// Runs a command on a table that may be in any encoding, and `three_triangles`.
 fn run_on_table(table: [u8], command: Str) -> CommandResult {
-  var result = CommandResult {}
-  with_files("", three_triangles, () => {
-    write_file("tracts", table)
-    result = run_command(command)
-  })
-
-  result
+  run_on(table, three_triangles, command)
 }
 
 fn table_of_sides(first: [u8], second: [u8]) -> List<u8> {
@@ -1355,8 +1185,8 @@ test "features and rings with different names stay apart, in any encoding" (
     expect (run_command(command) == refusal_of("000100")) == (a != b)
 
     // The second tract lies between the first's two rings, so it only touches if they're joined.
-    rings = square_corners("%,000100", 0, 0) + square_corners("#,000100", 0, 4)
-    corners = "ring,tract,x,y\n{rings}{square_corners(",000200", 0, 2)}"
+    rings = corner_rows("%,000100", square_at(0, 0)) + corner_rows("#,000100", square_at(0, 4))
+    corners = "ring,tract,x,y\n{rings}{corner_rows(",000200", square_at(0, 2))}"
     write_file("corners", corners.bytes.replace("%", a).replace("#", b))
     expect run_command(command).stdout.contains("no_neighbors") == (a != b)
   })
@@ -1367,74 +1197,65 @@ test "only the largest margin of a tract's zero parts goes into its total" with 
     "0,12,0,15,40,20,1000,v", "0,13,0,13,0,13,1000,w", "30,18,0,24,0,10,1000,x",
     "0,12,0,,50,20,1000,y", "10,12,20,16,0,21,1000,z",
   ]
-  with_small_city("a,a_moe,b,b_moe,c,c_moe,population,side", 1, rows, () => {
-    expect run_command("{side_rows} --count a,b,c") == CommandResult {
-      stdout: """
-        district,finding,tracts,suppressed,count,population,rate,margin,rest_rate,rest_margin,p_value
-        v,not_tested,1,0,40,1000,0.04,0.025,0.02,0.0145678489,
-        x,not_tested,1,0,30,1000,0.03,0.03,0.0233333333,0.0134783777,
-        z,not_tested,1,0,30,1000,0.03,0.029,0.0233333333,0.0137194104,
-        w,not_tested,1,0,0,1000,0,0.013,0.0333333333,0.0162138487,
-        y,not_tested,0,1,,,,,0.025,0.0125871959,
+  city = grid_city("tract,a,a_moe,b,b_moe,c,c_moe,population,side\n", 5, 1, (x, _) => rows[x])
+  expect run_on_city(city, "{side_rows} --count a,b,c") == CommandResult {
+    stdout: """
+      district,finding,tracts,suppressed,count,population,rate,margin,rest_rate,rest_margin,p_value
+      v,not_tested,1,0,40,1000,0.04,0.025,0.02,0.0145678489,
+      x,not_tested,1,0,30,1000,0.03,0.03,0.0233333333,0.0134783777,
+      z,not_tested,1,0,30,1000,0.03,0.029,0.0233333333,0.0137194104,
+      w,not_tested,1,0,0,1000,0,0.013,0.0333333333,0.0162138487,
+      y,not_tested,0,1,,,,,0.025,0.0125871959,
 
-        """,
-    }
-  })
+      """,
+  }
 }
 
 test "a rare thing in one of twelve columns is hot, though the rest are zero" with scenarios {
   set_time_limit(120s)
   names = List.filled_by(12, at => "age{at}")
-  with_city(
+  city = grid_city(
     "tract,population,{names.map(name => "{name},{name}_moe").join(",")}\n",
     20,
     20,
     (x, y) => "900,{if x < 5 and y < 5 { "40,25" } else { "0,13" }}{",0,13".repeat(11)}",
-    () => {
-      report = run_command("{quick} --count {names.join(",")}").stdout
-      expect report.starts_with("Found 1 hot area and 0 cold areas.")
-      expect report.contains("hot 1  southwest") and report.contains(" 5 of 5\n")
-    },
   )
+  report = run_on_city(city, "{quick} --count {names.join(",")}").stdout
+  expect report.starts_with("Found 1 hot area and 0 cold areas.")
+  expect report.contains("hot 1  southwest") and report.contains(" 5 of 5\n")
 }
 
 test "an island far to the northwest doesn't make that corner the southeast" with scenarios {
   set_time_limit(120s)
-  with_city(
+  var city = grid_city(
     header,
     9,
     8,
     (x, y) => "{if y - x >= 4 { 400 } else { 100 + (3 * x + 5 * y) % 7 }},1000,0",
-    () => {
-      for at in 0..8 {
-        add_rows("tracts", "990{at},,1000,\n")
-        add_rows("corners", square_corners("990{at}", at - 40, 40))
-      }
-
-      expect run_command("tracts corners") == CommandResult {
-        stdout: """
-          Found 1 hot area and 0 cold areas.
-          Tested 72 tracts. The overall rate is 14.4%.
-
-          Area   Centered   Tracts  Population   Rate  Margin    Survives
-          hot 1  northwest       8       8,000  40.0%   ±0.0%  200 of 200
-
-          hot 1: 0005, 0006, 0007, 0105, 0106, 0107, 0206, 0207
-
-          Not tested, suppressed: 9900, 9901, 9902, 9903, 9904, 9905, 9906, 9907
-
-          Method: local Moran tests of steadied rates against 99,999 shuffled maps (seed
-          1), corrected for 72 tests at a false discovery rate of 5%. An area survives a
-          redraw of the estimates if more than half of its tracts keep their label. The
-          table has no population_moe column, so populations were taken as exact.
-
-          """,
-      }
-    },
   )
+  for at in 0..8 { city.add("990{at}", ",1000,", square_at(at - 40, 40)) }
+  expect run_on_city(city, "tracts corners") == CommandResult {
+    stdout: """
+      Found 1 hot area and 0 cold areas.
+      Tested 72 tracts. The overall rate is 14.4%.
+
+      Area   Centered   Tracts  Population   Rate  Margin    Survives
+      hot 1  northwest       8       8,000  40.0%   ±0.0%  200 of 200
+
+      hot 1: 0005, 0006, 0007, 0105, 0106, 0107, 0206, 0207
+
+      Not tested, suppressed: 9900, 9901, 9902, 9903, 9904, 9905, 9906, 9907
+
+      Method: local Moran tests of steadied rates against 99,999 shuffled maps (seed
+      1), corrected for 72 tests at a false discovery rate of 5%. An area survives a
+      redraw of the estimates if more than half of its tracts keep their label. The
+      table has no population_moe column, so populations were taken as exact.
+
+      """,
+  }
 }
 
-const three_even_tracts = "{header}0000,100,1000,40\n0100,110,1000,40\n0200,90,1000,40\n"
+const three_even = grid_city(header, 3, 1, (x, _) => "{[100, 110, 90][x]},1000,40")
 
 const three_even_rows = """
   tract,label,area,rate,steadied_rate,neighbors,moran_i,p_value,survival
@@ -1462,10 +1283,6 @@ fn three_features() -> List<Text> {
 
 fn collection_of(features: [Text]) -> Text { `{"features":[` + features.join(",") + "]}" }
 
-fn three_squares() -> Text {
-  "tract,x,y\n" + List.filled_by(3, x => square_corners("0{x}00", x, 0)).join("")
-}
-
 test "boundaries that the table doesn't list are ignored, whatever their shape" with scenarios {
   features = collection_of(
     three_features() + [
@@ -1478,13 +1295,13 @@ test "boundaries that the table doesn't list are ignored, whatever their shape" 
       ),
     ]
   )
-  corners = "{three_squares()}pier,3,0\npier,4,0\nlake,,\n"
-  with_files(three_even_tracts, each(features, corners), () => {
+  corners = "{three_even.corners}pier,3,0\npier,4,0\nlake,,\n"
+  with_files(three_even.tracts, each(features, corners), () => {
     expect run_command("tracts corners --csv") == CommandResult { stdout: three_even_rows }
   })
 }
 
-// The properties of features that aren't among `three_even_tracts`, and whether they have an id.
+// The properties of features that aren't among `three_even`, and whether they have an id.
 table Unlisted | properties: Str            | has_id: Bool {
   other        | `{"GEOID":"z"}`            | true
   other_county | `{"GEOID":"z","COUNTY":3}` | true
@@ -1512,13 +1329,13 @@ type Extras = List<(Unlisted, Shape, u8)> where it.size <= 5
 test "a boundary that the table doesn't list never changes the answer" (extras: Extras)
     with scenarios {
   set_time_limit(120s)
-  var features = three_features(), rows: List<Text> = three_squares().lines().map(line => line)
+  var features = three_features(), rows: List<Text> = three_even.corners.lines().map(line => line)
   for (unlisted, shape, position) in extras {
     features.insert(position % 4, feature_of(unlisted.properties, shape.geometry))
     for corner in shape.corners { rows.insert(1 + position % 13, "{unlisted.name},{corner}") }
   }
 
-  with_files(three_even_tracts, each(collection_of(features), rows.join("\n")), () => {
+  with_files(three_even.tracts, each(collection_of(features), rows.join("\n")), () => {
     expect run_command("tracts corners --csv") == CommandResult { stdout: three_even_rows }
   })
 }
@@ -1526,8 +1343,8 @@ test "a boundary that the table doesn't list never changes the answer" (extras: 
 test "a bad boundary is refused once the table lists it, even with no estimate" with scenarios {
   (shape, kind) = (each(Shape.all), each(Kind.all))
   features = collection_of(three_features() + [feature_of(named("z"), shape.geometry)])
-  corners = three_squares() + shape.corners.map(corner => "z,{corner}\n").join("")
-  with_files("{three_even_tracts}z,{kind.cells}\n", each(features, corners), () => {
+  corners = three_even.corners + shape.corners.map(corner => "z,{corner}\n").join("")
+  with_files("{three_even.tracts}z,{kind.cells}\n", each(features, corners), () => {
     expect run_command("tracts corners --csv").exit_code == if shape.is_sound { 0 } else { 1 }
   })
 }
@@ -1535,7 +1352,7 @@ test "a bad boundary is refused once the table lists it, even with no estimate" 
 test "--id-property is advised just when no feature has an id" with scenarios {
   drawn = [each(Unlisted.all), Unlisted.no_id]
   features = drawn.map(unlisted => feature_of(unlisted.properties, Shape.point.geometry))
-  with_files(three_even_tracts, collection_of(features), () => {
+  with_files(three_even.tracts, collection_of(features), () => {
     result = run_command("tracts corners")
     expect result.exit_code == 1
     expect result.stderr.contains(if drawn[0].has_id { "has no boundary" } else { "--id-property" })
@@ -1543,9 +1360,9 @@ test "--id-property is advised just when no feature has an id" with scenarios {
 }
 
 test "a blank tract, or a file that isn't well-formed, is still refused" with scenarios {
-  corners = three_squares() + each(" ,1,1", "z,1", `z,"1,1`)
+  corners = three_even.corners + each(" ,1,1", "z,1", `z,"1,1`)
   features = collection_of(three_features() + [each("7", feature_of(named("z"), "[1,"))])
-  with_files(three_even_tracts, each(corners, features), () => {
+  with_files(three_even.tracts, each(corners, features), () => {
     expect run_command("tracts corners").exit_code == 1
   })
 }

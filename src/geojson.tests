@@ -1,29 +1,20 @@
+import ./geojson_files { collection, feature, geometry, with_geoid }
 import ./helpers { ring }
 
 const triangle = "[[0,0],[1,0,99],[0,1.5]]"
 
-fn feature(id: Str, geometry: Str) -> Text {
-  `{"properties":{"GEOID":` + id + `},"geometry":` + geometry + "}"
-}
-
-fn shape(kind: Str, coordinates: Str) -> Text {
-  `{"type":"` + kind + `","coordinates":` + coordinates + "}"
-}
-
-fn collection(features: [Text]) -> Text {
-  "\u{feff} " + `{"features":[` + features.join(",") + "]}"
-}
-
-fn mistake_in(text: Str, id_property: Str = "GEOID") -> Text {
+// Returns the mistake in a file whose one feature has this shape.
+fn mistake_in(shape: Str, id_property: Str = "GEOID") -> Text {
+  text = collection([feature(`{"GEOID":1}`, shape)])
   _ = read_features(text, id_property, ["1"]) catch e { return e.message }
   "none"
 }
 
 test "every piece and hole is a ring, and a feature with no geometry has no boundary" {
-  text = collection([
-    feature(`"01"`, shape("Polygon", "[{triangle}]")),
-    feature("2", shape("MultiPolygon", "[[{triangle},{triangle}],[{triangle}]]")),
-    feature(`"water"`, "null"),
+  text = "\u{feff} " + collection([
+    feature(with_geoid("01"), geometry("Polygon", "[{triangle}]")),
+    feature(`{"GEOID":2}`, geometry("MultiPolygon", "[[{triangle},{triangle}],[{triangle}]]")),
+    feature(with_geoid("water"), "null"),
   ])
   expect is_geojson(text) and not is_geojson("tract,x,y")
   found = read_features(text, "GEOID", ["01", "2", "water"])
@@ -32,10 +23,17 @@ test "every piece and hole is a ring, and a feature with no geometry has no boun
   expect found["2"].rings.size == 3
 }
 
+test "the collection and its features needn't give their types" {
+  text = collection([feature(with_geoid("01"), geometry("Polygon", "[{triangle}]"))])
+    .replace(`"type":"FeatureCollection",`, "")
+    .replace(`"type":"Feature",`, "")
+  expect is_geojson(text) and read_features(text, "GEOID", ["01"]).keys() == ["01"]
+}
+
 test "a mistake says where it is" {
-  expect mistake_in(collection([feature("1", shape("Point", "[0,0]"))]))
+  expect mistake_in(geometry("Point", "[0,0]"))
     == `"features[0].geometry": has to be a Polygon or a MultiPolygon`
-  expect mistake_in(collection([feature("1", shape("Polygon", "[[[0,0],[1,null],[0,1]]]"))]))
+  expect mistake_in(geometry("Polygon", "[[[0,0],[1,null],[0,1]]]"))
     .contains("coordinates[0][1][1]")
-  expect mistake_in(collection([feature("1", "null")]), "TRACTCE").contains("--id-property")
+  expect mistake_in("null", "TRACTCE").contains("--id-property")
 }

@@ -6,6 +6,9 @@ import ./city_files {
   City, Kind, Outline, corner_rows, full_header, grid_city, header, side_header, square_at,
   three_triangles,
 }
+import ./geojson_files {
+  collection, feature, geometry, square_polygon, squares_in_a_row, with_geoid,
+}
 
 const example_tracts: Str = embed "../example/tracts.csv"
 const example_corners: Str = embed "../example/corners.csv"
@@ -121,33 +124,12 @@ fn with_tracts_shuffled(text: Str, edit rng: random.Rng) -> Text {
 
 test "boundaries may be GeoJSON" with scenarios {
   features = [("a", "[0,0]"), ("b", "[1,1]")].map(((id, corner)) => {
-    `{"properties":{"ID":"`
-      + id
-      + `"},"geometry":{"type":"Polygon","coordinates":[[[1,0],[0,1],`
-      + corner
-      + "]]}}"
+    feature(`{"ID":"` + id + `"}`, geometry("Polygon", "[[[1,0],[0,1],{corner}]]"))
   })
 
-  with_files(
-    "{header}a,10,100,2\nb,30,100,2\n",
-    `{"features":[` + features.join(",") + "]}",
-    () => {
-      expect run_command("{quick} --id-property ID").stdout.contains("Tested 2 tracts")
-    },
-  )
-}
-
-// Returns GeoJSON with a unit square for each feature, given its properties and its left edge.
-fn squares_in_a_row(features: [(Text, Int?)]) -> Text {
-  written = features.map(((properties, left)) => {
-    geometry = left.map(x => {
-      `{"type":"Polygon","coordinates":` + "[[[{x},0],[{x + 1},0],[{x + 1},1],[{x},1],[{x},0]]]}"
-    })
-
-    `{"properties":{` + properties + `},"geometry":` + (geometry else "null") + "}"
+  with_files("{header}a,10,100,2\nb,30,100,2\n", collection(features), () => {
+    expect run_command("{quick} --id-property ID").stdout.contains("Tested 2 tracts")
   })
-
-  `{"type":"FeatureCollection","features":[` + written.join(",") + "]}"
 }
 
 const by_tract_code = "tracts corners --id-property TRACTCE"
@@ -1265,34 +1247,17 @@ const three_even_rows = """
 
   """
 
-fn feature_of(properties: Str, geometry: Str) -> Text {
-  `{"type":"Feature","properties":` + properties + `,"geometry":` + geometry + "}"
-}
-
-fn named(id: Str) -> Text { `{"GEOID":"` + id + `"}` }
-
 fn three_features() -> List<Text> {
-  List.filled_by(
-    3,
-    x => feature_of(
-      named("0{x}00"),
-      `{"type":"Polygon","coordinates":` + "[[[{x},0],[{x + 1},0],[{x + 1},1],[{x},1],[{x},0]]]}",
-    ),
-  )
+  List.filled_by(3, x => feature(with_geoid("0{x}00"), square_polygon(x, 0)))
 }
-
-fn collection_of(features: [Text]) -> Text { `{"features":[` + features.join(",") + "]}" }
 
 test "boundaries that the table doesn't list are ignored, whatever their shape" with scenarios {
-  features = collection_of(
+  features = collection(
     three_features() + [
-      feature_of(named("hall"), `{"type":"Point","coordinates":[1,1]}`),
-      feature_of(named("lake"), `{"type":"Polygon","coordinates":[[]]}`),
-      feature_of(named("parks"), `{"type":"GeometryCollection","geometries":[]}`),
-      feature_of(
-        `{"GEOID":null}`,
-        `{"type":"Polygon","coordinates":[[[0,1],[1,1],[1,2],[0,2],[0,1]]]}`,
-      ),
+      feature(with_geoid("hall"), geometry("Point", "[1,1]")),
+      feature(with_geoid("lake"), geometry("Polygon", "[[]]")),
+      feature(with_geoid("parks"), `{"type":"GeometryCollection","geometries":[]}`),
+      feature(`{"GEOID":null}`, square_polygon(0, 1)),
     ]
   )
   corners = "{three_even.corners}pier,3,0\npier,4,0\nlake,,\n"
@@ -1331,18 +1296,18 @@ test "a boundary that the table doesn't list never changes the answer" (extras: 
   set_time_limit(120s)
   var features = three_features(), rows: List<Text> = three_even.corners.lines().map(line => line)
   for (unlisted, shape, position) in extras {
-    features.insert(position % 4, feature_of(unlisted.properties, shape.geometry))
+    features.insert(position % 4, feature(unlisted.properties, shape.geometry))
     for corner in shape.corners { rows.insert(1 + position % 13, "{unlisted.name},{corner}") }
   }
 
-  with_files(three_even.tracts, each(collection_of(features), rows.join("\n")), () => {
+  with_files(three_even.tracts, each(collection(features), rows.join("\n")), () => {
     expect run_command("tracts corners --csv") == CommandResult { stdout: three_even_rows }
   })
 }
 
 test "a bad boundary is refused once the table lists it, even with no estimate" with scenarios {
   (shape, kind) = (each(Shape.all), each(Kind.all))
-  features = collection_of(three_features() + [feature_of(named("z"), shape.geometry)])
+  features = collection(three_features() + [feature(with_geoid("z"), shape.geometry)])
   corners = three_even.corners + shape.corners.map(corner => "z,{corner}\n").join("")
   with_files("{three_even.tracts}z,{kind.cells}\n", each(features, corners), () => {
     expect run_command("tracts corners --csv").exit_code == if shape.is_sound { 0 } else { 1 }
@@ -1351,8 +1316,8 @@ test "a bad boundary is refused once the table lists it, even with no estimate" 
 
 test "--id-property is advised just when no feature has an id" with scenarios {
   drawn = [each(Unlisted.all), Unlisted.no_id]
-  features = drawn.map(unlisted => feature_of(unlisted.properties, Shape.point.geometry))
-  with_files(three_even.tracts, collection_of(features), () => {
+  features = drawn.map(unlisted => feature(unlisted.properties, Shape.point.geometry))
+  with_files(three_even.tracts, collection(features), () => {
     result = run_command("tracts corners")
     expect result.exit_code == 1
     expect result.stderr.contains(if drawn[0].has_id { "has no boundary" } else { "--id-property" })
@@ -1361,7 +1326,7 @@ test "--id-property is advised just when no feature has an id" with scenarios {
 
 test "a blank tract, or a file that isn't well-formed, is still refused" with scenarios {
   corners = three_even.corners + each(" ,1,1", "z,1", `z,"1,1`)
-  features = collection_of(three_features() + [each("7", feature_of(named("z"), "[1,"))])
+  features = collection(three_features() + [each("7", feature(with_geoid("z"), "[1,"))])
   with_files(three_even.tracts, each(corners, features), () => {
     expect run_command("tracts corners").exit_code == 1
   })

@@ -29,6 +29,29 @@ fn run_on_city(city: City, command: Str) -> CommandResult {
   run_on(city.tracts, city.corners, command)
 }
 
+// Returns the report's last paragraph. Its lines break in the same places in all of these tests.
+fn method_note(
+  tested: Int,
+  has_area: Bool,
+  has_population_moe: Bool = false,
+  seed: Int = 1,
+  percent: Int = 5,
+) -> Text {
+  var note = "Method: local Moran tests of steadied rates against 99,999 shuffled maps (seed\n"
+  note += "{seed}), corrected for {tested} tests at a false discovery rate of {percent}%."
+  if has_area {
+    note += " An area survives a\n"
+    note += "redraw of the estimates if more than half of its tracts keep their label."
+  }
+
+  if not has_population_moe {
+    note += if has_area { " The\ntable has no " } else { " The table has no\n" }
+    note += "population_moe column, so populations were taken as exact."
+  }
+
+  note
+}
+
 test "a map that's too small to show anything" with scenarios {
   table = "{header}a,10,100,2\nb,30,100,2\nc,80,100,2\nd,,100,\ne,0,0,12\n"
   expect run_on(table, three_triangles, "tracts corners --fdr 0.1 --seed 7") == CommandResult {
@@ -40,9 +63,7 @@ test "a map that's too small to show anything" with scenarios {
       Not tested, no people: e
       Not tested, no neighbors: c
 
-      Method: local Moran tests of steadied rates against 99,999 shuffled maps (seed
-      7), corrected for 2 tests at a false discovery rate of 10%. The table has no
-      population_moe column, so populations were taken as exact.
+      {method_note(2, has_area: false, seed: 7, percent: 10)}
 
       """,
   }
@@ -189,9 +210,7 @@ test "pieces of one tract are joined, and an id that isn't listed may repeat" wi
         populations and margins of error would explain.
         Tested 3 tracts. The overall rate is 12.0%.
 
-        Method: local Moran tests of steadied rates against 99,999 shuffled maps (seed
-        1), corrected for 3 tests at a false discovery rate of 5%. The table has no
-        population_moe column, so populations were taken as exact.
+        {method_note(3, has_area: false)}
 
         """,
     }
@@ -402,10 +421,7 @@ test "a hot area on an even map is given with its margin" with scenarios {
 
       hot 1: 0405, 0504, 0505, 0506, 0605
 
-      Method: local Moran tests of steadied rates against 99,999 shuffled maps (seed
-      1), corrected for 144 tests at a false discovery rate of 5%. An area survives a
-      redraw of the estimates if more than half of its tracts keep their label. The
-      table has no population_moe column, so populations were taken as exact.
+      {method_note(144, has_area: true)}
 
       """,
   }
@@ -431,9 +447,7 @@ test "each area's margin comes from the Bureau's formula that suits it" with sce
       hot 1: 0603, 0702, 0703, 0704, 0803
       cold 1: 0003, 0102, 0103, 0104, 0203
 
-      Method: local Moran tests of steadied rates against 99,999 shuffled maps (seed
-      1), corrected for 63 tests at a false discovery rate of 5%. An area survives a
-      redraw of the estimates if more than half of its tracts keep their label.
+      {method_note(63, has_area: true, has_population_moe: true)}
 
       """,
   }
@@ -453,10 +467,7 @@ test "an area of exact counts has a margin of zero" with scenarios {
 
       hot 1: 0603, 0702, 0703, 0704, 0803
 
-      Method: local Moran tests of steadied rates against 99,999 shuffled maps (seed
-      1), corrected for 63 tests at a false discovery rate of 5%. An area survives a
-      redraw of the estimates if more than half of its tracts keep their label. The
-      table has no population_moe column, so populations were taken as exact.
+      {method_note(63, has_area: true)}
 
       """,
   }
@@ -499,10 +510,7 @@ test "areas that half of the redraws lose are named as doubtful" with scenarios 
       cold 1: 0306, 0307
       cold 2: 0106
 
-      Method: local Moran tests of steadied rates against 99,999 shuffled maps (seed
-      1), corrected for 64 tests at a false discovery rate of 5%. An area survives a
-      redraw of the estimates if more than half of its tracts keep their label. The
-      table has no population_moe column, so populations were taken as exact.
+      {method_note(64, has_area: true)}
 
       """,
   }
@@ -546,8 +554,7 @@ test "a district may be higher or lower on a map with no areas" with scenarios {
 
       Not tested, suppressed: 0602
 
-      Method: local Moran tests of steadied rates against 99,999 shuffled maps (seed
-      1), corrected for 63 tests at a false discovery rate of 5%.
+      {method_note(63, has_area: false, has_population_moe: true)}
 
       """,
   }
@@ -592,9 +599,7 @@ test "an island counts in its district, and a tract in none counts in the rest" 
       Not tested, no people: 0000
       Not tested, no neighbors: 9901
 
-      Method: local Moran tests of steadied rates against 99,999 shuffled maps (seed
-      1), corrected for 35 tests at a false discovery rate of 5%. An area survives a
-      redraw of the estimates if more than half of its tracts keep their label.
+      {method_note(35, has_area: true, has_population_moe: true)}
 
       """,
   }
@@ -639,8 +644,7 @@ test "districts with too little to go on are listed, but not tested" with scenar
       Not tested, suppressed: 0000, 0001, 0100, 0200, 0201
       Not tested, no people: 0202
 
-      Method: local Moran tests of steadied rates against 99,999 shuffled maps (seed
-      1), corrected for 10 tests at a false discovery rate of 5%.
+      {method_note(10, has_area: false, has_population_moe: true)}
 
       """,
   }
@@ -668,9 +672,7 @@ test "a district of zeros isn't lower where most of the map is zero" with scenar
       enclave   higher   6 of 6  30.0%    ±1.6%  0.0%  ±0.090%      10.6%    100.0%
       heights   unclear  8 of 8   0.0%  ±0.061%  6.3%   ±0.37%      49.6%      0.0%
 
-      Method: local Moran tests of steadied rates against 99,999 shuffled maps (seed
-      1), corrected for 64 tests at a false discovery rate of 5%. An area survives a
-      redraw of the estimates if more than half of its tracts keep their label.
+      {method_note(64, has_area: true, has_population_moe: true)}
 
       """,
   }
@@ -810,9 +812,7 @@ test "a hot area is found in the total of two columns" with scenarios {
 
       hot 1: 0403, 0404, 0405, 0504
 
-      Method: local Moran tests of steadied rates against 99,999 shuffled maps (seed
-      1), corrected for 36 tests at a false discovery rate of 5%. An area survives a
-      redraw of the estimates if more than half of its tracts keep their label.
+      {method_note(36, has_area: true, has_population_moe: true)}
 
       """,
   }
@@ -973,9 +973,7 @@ fn report_of_no_area(tested: Int, overall: Str) -> CommandResult {
       No hot or cold areas: no part of the map stands out from chance.
       Tested {tested} tracts. The overall rate is {overall}.
 
-      Method: local Moran tests of steadied rates against 99,999 shuffled maps (seed
-      1), corrected for {tested} tests at a false discovery rate of 5%. The table has no
-      population_moe column, so populations were taken as exact.
+      {method_note(tested, has_area: false)}
 
       """,
   }
@@ -1047,10 +1045,7 @@ test "a real area is found beside lone high tracts, and no false one" with scena
 
       hot 1: 0000, 0001, 0002, 0100, 0101, 0102, 0200, 0201
 
-      Method: local Moran tests of steadied rates against 99,999 shuffled maps (seed
-      1), corrected for 144 tests at a false discovery rate of 5%. An area survives a
-      redraw of the estimates if more than half of its tracts keep their label. The
-      table has no population_moe column, so populations were taken as exact.
+      {method_note(144, has_area: true)}
 
       """,
   }
@@ -1228,10 +1223,7 @@ test "an island far to the northwest doesn't make that corner the southeast" wit
 
       Not tested, suppressed: 9900, 9901, 9902, 9903, 9904, 9905, 9906, 9907
 
-      Method: local Moran tests of steadied rates against 99,999 shuffled maps (seed
-      1), corrected for 72 tests at a false discovery rate of 5%. An area survives a
-      redraw of the estimates if more than half of its tracts keep their label. The
-      table has no population_moe column, so populations were taken as exact.
+      {method_note(72, has_area: true)}
 
       """,
   }

@@ -1,25 +1,25 @@
-// These tests run the real main on a simulated machine.
+// These tests run the real main on a simulated machine. So do those in command/, which has a file
+// for each subject, and shares the helpers here.
 import csv
 import random
 import server/scenarios { CommandResult, run_command, write_file }
 import ./city_files {
-  City, Kind, Outline, corner_rows, full_header, grid_city, header, side_header, square_at,
-  three_triangles,
-}
-import ./geojson_files {
-  collection, feature, geometry, square_polygon, squares_in_a_row, with_geoid,
+  City, Kind, Outline, full_header, grid_city, header, side_header, square_at, three_triangles,
 }
 
 const example_tracts: Str = embed "../example/tracts.csv"
 const example_corners: Str = embed "../example/corners.csv"
-const quick = "tracts corners --shuffles 9999 --redraws 5"
 
-fn with_files(table: [u8], corners: [u8], scene: fn()) {
+pub const quick = "tracts corners --shuffles 9999 --redraws 5"
+pub const by_side = "tracts corners --redraws 10 --districts side"
+pub const side_rows = "tracts corners --csv --districts side"
+
+pub fn with_files(table: [u8], corners: [u8], scene: fn()) {
   scenarios.run(main, autostart: false, files: [("tracts", table), ("corners", corners)], scene)
 }
 
 // Runs one command on two files, which may be in any encoding.
-fn run_on(table: [u8], corners: [u8], command: Str) -> CommandResult {
+pub fn run_on(table: [u8], corners: [u8], command: Str) -> CommandResult {
   var result = CommandResult {}
   with_files(table, corners, () => { result = run_command(command) })
   result
@@ -30,7 +30,7 @@ fn run_on_city(city: City, command: Str) -> CommandResult {
 }
 
 // Returns the report's last paragraph. Its lines break in the same places in all of these tests.
-fn method_note(
+pub fn method_note(
   tested: Int,
   has_area: Bool,
   has_population_moe: Bool = false,
@@ -141,137 +141,6 @@ fn with_tracts_shuffled(text: Str, edit rng: random.Rng) -> Text {
   var by_tract = lines[1..].group_by(line => line.cut(',').0).values()
   rng.shuffle(edit by_tract)
   "{lines[0]}\n{by_tract.map(rows => rows.join("\n")).join("\n")}"
-}
-
-test "boundaries may be GeoJSON" with scenarios {
-  features = [("a", "[0,0]"), ("b", "[1,1]")].map(((id, corner)) => {
-    feature(`{"ID":"` + id + `"}`, geometry("Polygon", "[[[1,0],[0,1],{corner}]]"))
-  })
-
-  with_files("{header}a,10,100,2\nb,30,100,2\n", collection(features), () => {
-    expect run_command("{quick} --id-property ID").stdout.contains("Tested 2 tracts")
-  })
-}
-
-const by_tract_code = "tracts corners --id-property TRACTCE"
-const two_even_tracts = "{header}000100,480,4000,200\n000200,480,4000,200\n"
-
-fn refusal_of(id: Str) -> CommandResult {
-  CommandResult {
-    exit_code: 1,
-    stderr: "hotspots: corners: features with the id {id} aren't pieces of one tract. Use full GEOIDs, or one county's file\n",
-  }
-}
-
-test "an id that two counties use is refused" with scenarios {
-  state = squares_in_a_row([
-    (`"COUNTYFP":"001","TRACTCE":"000100","GEOID":"17001000100"`, 0),
-    (`"COUNTYFP":"001","TRACTCE":"000200","GEOID":"17001000200"`, 1),
-    (`"COUNTYFP":"001","TRACTCE":"000300","GEOID":"17001000300"`, 5),
-    (`"COUNTYFP":"003","TRACTCE":"000100","GEOID":"17003000100"`, 20),
-    (`"COUNTYFP":"003","TRACTCE":"000900","GEOID":"17003000900"`, 21),
-  ])
-  with_files("{two_even_tracts}000300,480,4000,200\n", state, () => {
-    expect run_command(by_tract_code) == refusal_of("000100")
-  })
-}
-
-test "it's refused with no GEOID too, and even if its tract is suppressed" with scenarios {
-  state = squares_in_a_row([
-    (`"COUNTYFP":"003","TRACTCE":"000300"`, 20),
-    (`"COUNTYFP":"001","TRACTCE":"000100"`, 0),
-    (`"COUNTYFP":"001","TRACTCE":"000200"`, 1),
-    (`"COUNTYFP":"001","TRACTCE":"000300"`, 2),
-  ])
-  with_files("{two_even_tracts}000300,,4000,\n", state, () => {
-    expect run_command(by_tract_code) == refusal_of("000300")
-  })
-}
-
-test "pieces of one tract are joined, and an id that isn't listed may repeat" with scenarios {
-  same_geoid = squares_in_a_row([
-    (`"COUNTYFP":"001","TRACTCE":"000100","GEOID":"17001000100","piece":1`, 0),
-    (`"COUNTYFP":"001","TRACTCE":"000200","GEOID":"17001000200","piece":1`, 1),
-    (`"COUNTYFP":"001","TRACTCE":"000300","GEOID":"17001000300","piece":1`, 5),
-    (`"COUNTYFP":"001","TRACTCE":"000300","GEOID":"17001000300","piece":2`, 2),
-    (`"COUNTYFP":"003","TRACTCE":"000900","GEOID":"17003000900","piece":1`, 20),
-    (`"COUNTYFP":"005","TRACTCE":"000900","GEOID":"17005000900","piece":1`, 30),
-  ])
-  same_properties = squares_in_a_row([
-    (`"COUNTYFP":"001","TRACTCE":"000300"`, 2),
-    (`"COUNTYFP":"001","TRACTCE":"000100"`, 0),
-    (`"COUNTYFP":"001","TRACTCE":"000200"`, 1),
-    (`"TRACTCE":"000300","COUNTYFP":"001"`, 5),
-  ])
-  with_files("{two_even_tracts}000300,480,4000,200\n", each(same_geoid, same_properties), () => {
-    expect run_command(by_tract_code) == CommandResult {
-      stdout: """
-        No hot or cold areas: the rates differ no more, on the whole, than small
-        populations and margins of error would explain.
-        Tested 3 tracts. The overall rate is 12.0%.
-
-        {method_note(3, has_area: false)}
-
-        """,
-    }
-  })
-}
-
-// The ways that a feature may give its GEOID, and the GEOID that each one means.
-table Geoid | written: Str      | meant: Int? {
-  missing   | ""                | none
-  null      | `"GEOID":null,`   | none
-  blank     | `"GEOID":" ",`    | none
-  first     | `"GEOID":"1701",` | 1701
-  as_number | `"GEOID":1701,`   | 1701
-  second    | `"GEOID":"1703",` | 1703
-}
-
-// The ways that it may give its other properties. Those with the same number agree.
-table Others | written: Str                   | meant: Int {
-  plain      | `"COUNTY":1,"NAME":"A"`        | 1
-  respelled  | `"NAME":"\u0041","COUNTY":1.0` | 1
-  elsewhere  | `"COUNTY":3,"NAME":"A"`        | 2
-  fewer      | `"COUNTY":1`                   | 3
-}
-
-data Piece { geoid: Geoid, others: Others, has_shape: Bool }
-type MorePieces = List<Piece> where it.size <= 3
-
-test "features are studied as one tract just when they're its pieces, in any order" (
-  geoid: Geoid,
-  others: Others,
-  more: MorePieces,
-  seed: u8,
-) with scenarios {
-  set_time_limit(120s)
-  pieces = [Piece { geoid, others, has_shape: true }] + more
-  is_one_tract = pieces.all(piece => geoid.meant is not none and piece.geoid.meant == geoid.meant)
-    or pieces.all(piece => piece.geoid == geoid and piece.others.meant == others.meant)
-
-  // Only the second piece touches 000200, and only the first touches 000100.
-  var features: List<(Text, Int?)> = [(`"TRACTCE":"000100"`, -1), (`"TRACTCE":"000200"`, 11)]
-  for at, piece in pieces {
-    properties = `"TRACTCE":"000300",` + piece.geoid.written + piece.others.written
-    features.push((properties, if piece.has_shape { 10 * at } else { none }))
-  }
-
-  var rng = random.new(seed)
-  rng.shuffle(edit features)
-  row = each("", "000300,480,4000,200", "000300,,4000,", "000300,0,0,0")
-  with_files("{two_even_tracts}{row}", squares_in_a_row(features), () => {
-    result = run_command("{by_tract_code} --csv")
-    if row != "" and not is_one_tract {
-      expect result == refusal_of("000300")
-      return
-    }
-
-    expect result.exit_code == 0
-    is_studied = row.contains("480")
-    has_second = pieces.size > 1 and pieces[1].has_shape
-    expect csv.rows(result.stdout, ',')[1..3].map(cells => cells[5] == "1")
-      == [is_studied, is_studied and has_second]
-  })
 }
 
 test "too few shuffles get a warning" with scenarios {
@@ -516,8 +385,6 @@ test "areas that half of the redraws lose are named as doubtful" with scenarios 
   }
 }
 
-const by_side = "tracts corners --redraws 10 --districts side"
-
 // This city is 8 by 8 too. Its east is higher, though no tract's surroundings stand out.
 const tilted_city: List<Text> = [
   "337,2425,168", "495,5301,209", "98,2682,96", "273,1727,150",
@@ -725,8 +592,6 @@ test "naming districts adds their section, and changes no area or survival" (see
   expect sections.remove(3).starts_with("Districts")
   expect sections.join("\n\n") == plain
 }
-
-const side_rows = "tracts corners --csv --districts side"
 
 test "the districts' CSV leaves blank the figures that are missing" with scenarios {
   city = grid_city(side_header, 4, 4, (x, y) => patchy_city[4 * x + y])
@@ -1060,115 +925,6 @@ test "lone high tracts don't make a district of larger tracts lower" with scenar
   expect run_on_city(city, "{side_rows} --shuffles 999").stdout.contains("shore,unclear,24,")
 }
 
-// These are Запад and Центр in Windows-1251, and Peñasco in Windows-1252.
-const west_in_1251: List<u8> = [0xc7, 0xe0, 0xef, 0xe0, 0xe4]
-const center_in_1251: List<u8> = [0xd6, 0xe5, 0xed, 0xf2, 0xf0]
-const town_in_1252: List<u8> = ['P', 'e', 0xf1, 'a', 's', 'c', 'o']
-
-fn run_on_table(table: [u8], command: Str) -> CommandResult {
-  run_on(table, three_triangles, command)
-}
-
-fn table_of_sides(first: [u8], second: [u8]) -> List<u8> {
-  concat([side_header, "a,300,1000,20,0,", first, "\nb,50,1000,20,0,", second, "\n"])
-}
-
-fn refusal_of_encoding(line: Int, what: Str) -> CommandResult {
-  CommandResult {
-    exit_code: 1,
-    stderr: "hotspots: tracts: line {line}: {what} isn't UTF-8, or has lost a character. Save the table as UTF-8\n",
-  }
-}
-
-test "a district's name that isn't UTF-8, or has lost a character, is refused" with scenarios {
-  expect run_on_table(table_of_sides(west_in_1251, center_in_1251), by_side)
-    == refusal_of_encoding(2, "the district's name")
-  expect run_on_table(table_of_sides("harbor", town_in_1252), by_side)
-    == refusal_of_encoding(3, "the district's name")
-  expect run_on_table(table_of_sides("harbor", "Pe\u{fffd}asco"), by_side)
-    == refusal_of_encoding(3, "the district's name")
-}
-
-test "so is such an id, even of a tract that isn't studied" with scenarios {
-  id = each(town_in_1252, copy "Pe\u{fffd}asco".bytes)
-  table = concat([header, "a,1,9,2\n", id, each(",1,9,2", ",,9,", ",0,0,0")])
-  expect run_on_table(table, quick) == refusal_of_encoding(3, "the tract's id")
-}
-
-test "a column that's missing from a first line that isn't UTF-8 gets that advice" with scenarios {
-  table = concat([header.trim(), ",", town_in_1252, "\na,1,9,2,3\n"])
-  expect run_on_table(table, "{quick} {each("--count", "--districts")} Peñasco") == CommandResult {
-    exit_code: 1,
-    stderr: "hotspots: tracts: the first line has to name a column \"Peñasco\". That line isn't UTF-8, so save the table as UTF-8\n",
-  }
-
-  // A spreadsheet's "Unicode text" is UTF-16.
-  text = "{header}a,1,9,2\n".replace("\n", each("\n", "\r\n"))
-  var wide: List<u8> = [0xff, 0xfe]
-  for byte in text.bytes { wide.put_le16(u16(byte)) }
-  result = run_on_table(wide, quick)
-  expect result.exit_code == 1 and result.stderr.ends_with("so save the table as UTF-8\n")
-}
-
-test "columns that aren't read may be in any encoding" with scenarios {
-  names = concat([",", west_in_1251, ",", center_in_1251, "\n"])
-  result = run_on_table(concat([header.trim(), names, "a,1,9,2", names, "b,2,9,2", names]), quick)
-  expect result.exit_code == 0 and result == run_on_table("{header}a,1,9,2\nb,2,9,2\n", quick)
-}
-
-// Names are drawn from these. No two are alike in case, and none is a space.
-table Letter | bytes: List<u8>    | is_sound: Bool {
-  plain      | ['n']              | true
-  accented   | [0xc3, 0xb1]       | true
-  eastern    | [0xe6, 0x9d, 0xb1] | true
-  lost       | [0xef, 0xbf, 0xbd] | false
-  in_1252    | [0xf1]             | false
-  in_1251    | [0xc7]             | false
-  cut_off    | [0xe6, 0x9d]       | false
-}
-
-type Name = List<Letter> where 1 <= it.size <= 3
-
-fn bytes_of(name: Name) -> List<u8> { name.map(letter => letter.bytes).join([]) }
-
-test "each district keeps its own name, or else the table is refused" (first: Name, second: Name)
-    with scenarios {
-  set_time_limit(120s)
-  (a, b) = (bytes_of(first), bytes_of(second))
-  result = run_on_table(table_of_sides(a, b), "{side_rows} --shuffles 99")
-  if [first, second].find_where(name => name.any(letter => not letter.is_sound)) is some(row) {
-    expect result == refusal_of_encoding(row + 2, "the district's name")
-    return
-  }
-
-  expect csv.rows(result.stdout, ',')[1..].map(cells => copy cells[0].bytes)
-    == if a == b { [a] } else { [a, b] }
-}
-
-test "features and rings with different names stay apart, in any encoding" (
-  first: Name,
-  second: Name,
-) with scenarios {
-  set_time_limit(120s)
-  (a, b) = (bytes_of(first), bytes_of(second))
-  command = "{by_tract_code} --csv --shuffles 99"
-  with_files(two_even_tracts, "", () => {
-    features = squares_in_a_row([
-      (`"TRACTCE":"000100","COUNTY":"%"`, 0),
-      (`"TRACTCE":"000100","COUNTY":"#"`, 5),
-      (`"TRACTCE":"000200"`, 1),
-    ])
-    write_file("corners", features.bytes.replace("%", a).replace("#", b))
-    expect (run_command(command) == refusal_of("000100")) == (a != b)
-
-    // The second tract lies between the first's two rings, so it only touches if they're joined.
-    rings = corner_rows("%,000100", square_at(0, 0)) + corner_rows("#,000100", square_at(0, 4))
-    corners = "ring,tract,x,y\n{rings}{corner_rows(",000200", square_at(0, 2))}"
-    write_file("corners", corners.bytes.replace("%", a).replace("#", b))
-    expect run_command(command).stdout.contains("no_neighbors") == (a != b)
-  })
-}
-
 test "only the largest margin of a tract's zero parts goes into its total" with scenarios {
   rows: List<Text> = [
     "0,12,0,15,40,20,1000,v", "0,13,0,13,0,13,1000,w", "30,18,0,24,0,10,1000,x",
@@ -1227,99 +983,4 @@ test "an island far to the northwest doesn't make that corner the southeast" wit
 
       """,
   }
-}
-
-const three_even = grid_city(header, 3, 1, (x, _) => "{[100, 110, 90][x]},1000,40")
-
-const three_even_rows = """
-  tract,label,area,rate,steadied_rate,neighbors,moran_i,p_value,survival
-  0000,not_significant,,0.1,0.1,1,,1,
-  0100,not_significant,,0.11,0.1,2,,1,
-  0200,not_significant,,0.09,0.1,1,,1,
-
-  """
-
-fn three_features() -> List<Text> {
-  List.filled_by(3, x => feature(with_geoid("0{x}00"), square_polygon(x, 0)))
-}
-
-test "boundaries that the table doesn't list are ignored, whatever their shape" with scenarios {
-  features = collection(
-    three_features() + [
-      feature(with_geoid("hall"), geometry("Point", "[1,1]")),
-      feature(with_geoid("lake"), geometry("Polygon", "[[]]")),
-      feature(with_geoid("parks"), `{"type":"GeometryCollection","geometries":[]}`),
-      feature(`{"GEOID":null}`, square_polygon(0, 1)),
-    ]
-  )
-  corners = "{three_even.corners}pier,3,0\npier,4,0\nlake,,\n"
-  with_files(three_even.tracts, each(features, corners), () => {
-    expect run_command("tracts corners --csv") == CommandResult { stdout: three_even_rows }
-  })
-}
-
-// The properties of features that aren't among `three_even`, and whether they have an id.
-table Unlisted | properties: Str            | has_id: Bool {
-  other        | `{"GEOID":"z"}`            | true
-  other_county | `{"GEOID":"z","COUNTY":3}` | true
-  number       | `{"GEOID":100}`            | true
-  null_id      | `{"GEOID":null}`           | false
-  blank_id     | `{"GEOID":" "}`            | false
-  list_id      | `{"GEOID":["0000"]}`       | false
-  no_id        | `{"NAME":"0000"}`          | false
-  nothing      | "null"                     | false
-}
-
-// Shapes as GeoJSON's geometries and as rows of corners, and whether a tract may have them.
-table Shape   | geometry: Str                           | corners: List<Text>                    | is_sound: Bool {
-  overlapping | `{"type":"Polygon","coordinates":[[[0,0],[3,0],[0,1]]]}` | ["0,0", "3,0", "0,1"] | true
-  point       | `{"type":"Point","coordinates":[1,1]}`  | ["1,1"]                                | false
-  short       | `{"type":"MultiPolygon","coordinates":[[[[0,0],[1,1]]]]}` | ["0,0", "1,1"]       | false
-  empty       | `{"type":"Polygon","coordinates":[[]]}` | [","]                                  | false
-  too_far     | `{"type":"Polygon","coordinates":[[[0,0],[1e999,0],[0,1]]]}` | ["0,0", "1e999,0", "0,1"] | false
-  in_words    | `{"type":"Polygon","coordinates":"unknown"}` | ["0,0", "east,0", "0,1"]          | false
-  no_type     | "7"                                     | ["0,0", "1,0", "0,"]                   | false
-}
-
-type Extras = List<(Unlisted, Shape, u8)> where it.size <= 5
-
-test "a boundary that the table doesn't list never changes the answer" (extras: Extras)
-    with scenarios {
-  set_time_limit(120s)
-  var features = three_features(), rows: List<Text> = three_even.corners.lines().map(line => line)
-  for (unlisted, shape, position) in extras {
-    features.insert(position % 4, feature(unlisted.properties, shape.geometry))
-    for corner in shape.corners { rows.insert(1 + position % 13, "{unlisted.name},{corner}") }
-  }
-
-  with_files(three_even.tracts, each(collection(features), rows.join("\n")), () => {
-    expect run_command("tracts corners --csv") == CommandResult { stdout: three_even_rows }
-  })
-}
-
-test "a bad boundary is refused once the table lists it, even with no estimate" with scenarios {
-  (shape, kind) = (each(Shape.all), each(Kind.all))
-  features = collection(three_features() + [feature(with_geoid("z"), shape.geometry)])
-  corners = three_even.corners + shape.corners.map(corner => "z,{corner}\n").join("")
-  with_files("{three_even.tracts}z,{kind.cells}\n", each(features, corners), () => {
-    expect run_command("tracts corners --csv").exit_code == if shape.is_sound { 0 } else { 1 }
-  })
-}
-
-test "--id-property is advised just when no feature has an id" with scenarios {
-  drawn = [each(Unlisted.all), Unlisted.no_id]
-  features = drawn.map(unlisted => feature(unlisted.properties, Shape.point.geometry))
-  with_files(three_even.tracts, collection(features), () => {
-    result = run_command("tracts corners")
-    expect result.exit_code == 1
-    expect result.stderr.contains(if drawn[0].has_id { "has no boundary" } else { "--id-property" })
-  })
-}
-
-test "a blank tract, or a file that isn't well-formed, is still refused" with scenarios {
-  corners = three_even.corners + each(" ,1,1", "z,1", `z,"1,1`)
-  features = collection(three_features() + [each("7", feature(with_geoid("z"), "[1,"))])
-  with_files(three_even.tracts, each(corners, features), () => {
-    expect run_command("tracts corners").exit_code == 1
-  })
 }

@@ -70,32 +70,28 @@ test "a map that's too small to show anything" with scenarios {
 test "the CSV leaves blank what isn't known or wasn't tested" with scenarios {
   // The overall rate is 0.4, the noise is 0.0024, and the rates' variance is 0.26 / 3.
   table = "{header}a,10,100,0\nb,30,100,0\nc,80,100,0\n=d,,100,\ne,0,0,12\n"
-  with_files(table, three_triangles, () => {
-    expect run_command("{quick} --csv").stdout.lines() == [
-      "tract,label,area,rate,steadied_rate,neighbors,moran_i,p_value,survival",
-      `"'=d","suppressed","","","","","","",""`,          // A spreadsheet mustn't run this id.
-      "a,not_significant,,0.1,0.1083076923,1,0.3462,1,",  // Half of the shuffles tie.
-      "b,not_significant,,0.3,0.3027692308,1,0.3462,1,",
-      "c,no_neighbors,,0.8,0.7889230769,0,,,",
-      "e,no_people,,,,,,,",
-    ]
-  })
+  expect run_on(table, three_triangles, "{quick} --csv").stdout.lines() == [
+    "tract,label,area,rate,steadied_rate,neighbors,moran_i,p_value,survival",
+    `"'=d","suppressed","","","","","","",""`,          // A spreadsheet mustn't run this id.
+    "a,not_significant,,0.1,0.1083076923,1,0.3462,1,",  // Half of the shuffles tie.
+    "b,not_significant,,0.3,0.3027692308,1,0.3462,1,",
+    "c,no_neighbors,,0.8,0.7889230769,0,,,",
+    "e,no_people,,,,,,,",
+  ]
 }
 
 test "the CSV gives a hot tract's area and survival" with scenarios {
-  with_files(example_tracts, example_corners, () => {
-    row = run_command("{quick} --csv").stdout.lines().first_where(line => line.starts_with("0511,"))
-    expect row is some(line) and line.starts_with("0511,hot,hot 1,") and line.ends_with(",0.0002,1")
-  })
+  result = run_on(example_tracts, example_corners, "{quick} --csv")
+  row = result.stdout.lines().first_where(line => line.starts_with("0511,"))
+  expect row is some(line) and line.starts_with("0511,hot,hot 1,") and line.ends_with(",0.0002,1")
 }
 
 test "some of the example's tracts survive only some of the redraws asked for" with scenarios {
-  with_files(example_tracts, example_corners, () => {
-    rows = csv.rows(run_command("{quick} --csv").stdout, ',')[1..].filter(row => row[2] != "")
-    fifths: List<Text> = ["0", "0.2", "0.4", "0.6", "0.8", "1"]
-    expect rows.all(row => fifths.has(row[8]))
-    expect rows.any(row => row[8] == "1") and rows.any(row => row[8] != "1")
-  })
+  result = run_on(example_tracts, example_corners, "{quick} --csv")
+  rows = csv.rows(result.stdout, ',')[1..].filter(row => row[2] != "")
+  fifths: List<Text> = ["0", "0.2", "0.4", "0.6", "0.8", "1"]
+  expect rows.all(row => fifths.has(row[8]))
+  expect rows.any(row => row[8] == "1") and rows.any(row => row[8] != "1")
 }
 
 test "the report says when noise explains everything, or nothing could be tested" with scenarios {

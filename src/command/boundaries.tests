@@ -1,12 +1,12 @@
 // Runs the command on boundaries that share an id, that are bad, or that the table leaves out.
 import csv
 import random
-import server/scenarios { CommandResult, run_command }
+import server/scenarios { CommandResult }
 import ../city_files { Kind, grid_city, header }
 import ../geojson_files {
   collection, feature, geometry, square_polygon, squares_in_a_row, with_geoid,
 }
-import ../main { method_note, quick, with_files }
+import ../main { method_note, quick, run_on }
 
 pub const by_tract_code = "tracts corners --id-property TRACTCE"
 pub const two_even_tracts = "{header}000100,480,4000,200\n000200,480,4000,200\n"
@@ -83,9 +83,9 @@ test "boundaries may be GeoJSON" with scenarios {
     feature(`{"ID":"` + id + `"}`, geometry("Polygon", "[[[1,0],[0,1],{corner}]]"))
   })
 
-  with_files("{header}a,10,100,2\nb,30,100,2\n", collection(features), () => {
-    expect run_command("{quick} --id-property ID").stdout.contains("Tested 2 tracts")
-  })
+  result =
+    run_on("{header}a,10,100,2\nb,30,100,2\n", collection(features), "{quick} --id-property ID")
+  expect result.stdout.contains("Tested 2 tracts")
 }
 
 test "an id that two counties use is refused" with scenarios {
@@ -96,21 +96,19 @@ test "an id that two counties use is refused" with scenarios {
     (`"COUNTYFP":"003","TRACTCE":"000100","GEOID":"17003000100"`, 20),
     (`"COUNTYFP":"003","TRACTCE":"000900","GEOID":"17003000900"`, 21),
   ])
-  with_files("{two_even_tracts}000300,480,4000,200\n", state, () => {
-    expect run_command(by_tract_code) == refusal_of("000100")
-  })
+  result = run_on("{two_even_tracts}000300,480,4000,200\n", state, by_tract_code)
+  expect result == refusal_of("000100")
 }
 
-test "it's refused with no GEOID too, and even if its tract is suppressed" with scenarios {
+test "a shared id is refused with no GEOID too, and even if its tract is suppressed"
+    with scenarios {
   state = squares_in_a_row([
     (`"COUNTYFP":"003","TRACTCE":"000300"`, 20),
     (`"COUNTYFP":"001","TRACTCE":"000100"`, 0),
     (`"COUNTYFP":"001","TRACTCE":"000200"`, 1),
     (`"COUNTYFP":"001","TRACTCE":"000300"`, 2),
   ])
-  with_files("{two_even_tracts}000300,,4000,\n", state, () => {
-    expect run_command(by_tract_code) == refusal_of("000300")
-  })
+  expect run_on("{two_even_tracts}000300,,4000,\n", state, by_tract_code) == refusal_of("000300")
 }
 
 test "pieces of one tract are joined, and an id that isn't listed may repeat" with scenarios {
@@ -128,18 +126,21 @@ test "pieces of one tract are joined, and an id that isn't listed may repeat" wi
     (`"COUNTYFP":"001","TRACTCE":"000200"`, 1),
     (`"TRACTCE":"000300","COUNTYFP":"001"`, 5),
   ])
-  with_files("{two_even_tracts}000300,480,4000,200\n", each(same_geoid, same_properties), () => {
-    expect run_command(by_tract_code) == CommandResult {
-      stdout: """
-        No hot or cold areas: the rates differ no more, on the whole, than small
-        populations and margins of error would explain.
-        Tested 3 tracts. The overall rate is 12.0%.
+  result = run_on(
+    "{two_even_tracts}000300,480,4000,200\n",
+    each(same_geoid, same_properties),
+    by_tract_code,
+  )
+  expect result == CommandResult {
+    stdout: """
+      No hot or cold areas: the rates differ no more, on the whole, than small
+      populations and margins of error would explain.
+      Tested 3 tracts. The overall rate is 12.0%.
 
-        {method_note(3, has_area: false)}
+      {method_note(3, has_area: false)}
 
-        """,
-    }
-  })
+      """,
+  }
 }
 
 test "features are studied as one tract just when they're its pieces, in any order" (
@@ -163,19 +164,17 @@ test "features are studied as one tract just when they're its pieces, in any ord
   var rng = random.new(seed)
   rng.shuffle(edit features)
   row = each("", "000300,480,4000,200", "000300,,4000,", "000300,0,0,0")
-  with_files("{two_even_tracts}{row}", squares_in_a_row(features), () => {
-    result = run_command("{by_tract_code} --csv")
-    if row != "" and not is_one_tract {
-      expect result == refusal_of("000300")
-      return
-    }
+  result = run_on("{two_even_tracts}{row}", squares_in_a_row(features), "{by_tract_code} --csv")
+  if row != "" and not is_one_tract {
+    expect result == refusal_of("000300")
+    return
+  }
 
-    expect result.exit_code == 0
-    is_studied = row.contains("480")
-    has_second = pieces.size > 1 and pieces[1].has_shape
-    expect csv.rows(result.stdout, ',')[1..3].map(cells => cells[5] == "1")
-      == [is_studied, is_studied and has_second]
-  })
+  expect result.exit_code == 0
+  is_studied = row.contains("480")
+  has_second = pieces.size > 1 and pieces[1].has_shape
+  expect csv.rows(result.stdout, ',')[1..3].map(cells => cells[5] == "1")
+    == [is_studied, is_studied and has_second]
 }
 
 test "boundaries that the table doesn't list are ignored, whatever their shape" with scenarios {
@@ -188,9 +187,8 @@ test "boundaries that the table doesn't list are ignored, whatever their shape" 
     ]
   )
   corners = "{three_even.corners}pier,3,0\npier,4,0\nlake,,\n"
-  with_files(three_even.tracts, each(features, corners), () => {
-    expect run_command("tracts corners --csv") == CommandResult { stdout: three_even_rows }
-  })
+  result = run_on(three_even.tracts, each(features, corners), "tracts corners --csv")
+  expect result == CommandResult { stdout: three_even_rows }
 }
 
 test "a boundary that the table doesn't list never changes the answer" (extras: Extras)
@@ -202,34 +200,30 @@ test "a boundary that the table doesn't list never changes the answer" (extras: 
     for corner in shape.corners { rows.insert(1 + position % 13, "{unlisted.name},{corner}") }
   }
 
-  with_files(three_even.tracts, each(collection(features), rows.join("\n")), () => {
-    expect run_command("tracts corners --csv") == CommandResult { stdout: three_even_rows }
-  })
+  result =
+    run_on(three_even.tracts, each(collection(features), rows.join("\n")), "tracts corners --csv")
+  expect result == CommandResult { stdout: three_even_rows }
 }
 
 test "a bad boundary is refused once the table lists it, even with no estimate" with scenarios {
   (shape, kind) = (each(Shape.all), each(Kind.all))
   features = collection(three_features() + [feature(with_geoid("z"), shape.geometry)])
   corners = three_even.corners + shape.corners.map(corner => "z,{corner}\n").join("")
-  with_files("{three_even.tracts}z,{kind.cells}\n", each(features, corners), () => {
-    expect run_command("tracts corners --csv").exit_code == if shape.is_sound { 0 } else { 1 }
-  })
+  result =
+    run_on("{three_even.tracts}z,{kind.cells}\n", each(features, corners), "tracts corners --csv")
+  expect result.exit_code == if shape.is_sound { 0 } else { 1 }
 }
 
 test "--id-property is advised just when no feature has an id" with scenarios {
   drawn = [each(Unlisted.all), Unlisted.no_id]
   features = drawn.map(unlisted => feature(unlisted.properties, Shape.point.geometry))
-  with_files(three_even.tracts, collection(features), () => {
-    result = run_command("tracts corners")
-    expect result.exit_code == 1
-    expect result.stderr.contains(if drawn[0].has_id { "has no boundary" } else { "--id-property" })
-  })
+  result = run_on(three_even.tracts, collection(features), "tracts corners")
+  expect result.exit_code == 1
+  expect result.stderr.contains(if drawn[0].has_id { "has no boundary" } else { "--id-property" })
 }
 
 test "a blank tract, or a file that isn't well-formed, is still refused" with scenarios {
   corners = three_even.corners + each(" ,1,1", "z,1", `z,"1,1`)
   features = collection(three_features() + [each("7", feature(with_geoid("z"), "[1,"))])
-  with_files(three_even.tracts, each(corners, features), () => {
-    expect run_command("tracts corners").exit_code == 1
-  })
+  expect run_on(three_even.tracts, each(corners, features), "tracts corners").exit_code == 1
 }

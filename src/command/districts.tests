@@ -5,7 +5,7 @@ import server/scenarios { CommandResult, run_command, write_file }
 import ../city_files {
   grid_city, noisy_city, side_header, square_at, three_triangles, with_tracts_shuffled,
 }
-import ../main { by_side, method_note, run_on_city, side_rows, with_files }
+import ../main { by_side, method_note, run_on, run_on_city, side_rows, with_files }
 
 // This city is 8 by 8 too. Its east is higher, though no tract's surroundings stand out.
 const tilted_city: List<Text> = [
@@ -168,22 +168,19 @@ test "a district of zeros isn't lower where most of the map is zero" with scenar
 }
 
 test "a district with no rest, on a map with no count, has no such figures" with scenarios {
-  with_files("{side_header}a,0,100,3,0,all\nb,0,100,4,0,all\n", three_triangles, () => {
-    expect run_command(by_side).stdout.lines()[4..7] == [
-      "Districts, each against the rest of the map (0 tested):",
-      "District  Finding     Tracts  Rate  Margin  Rest  Margin  Of people  Of count",
-      "all       not tested  2 of 2  0.0%   ±2.5%     -       -     100.0%         -",
-    ]
-  })
+  result = run_on("{side_header}a,0,100,3,0,all\nb,0,100,4,0,all\n", three_triangles, by_side)
+  expect result.stdout.lines()[4..7] == [
+    "Districts, each against the rest of the map (0 tested):",
+    "District  Finding     Tracts  Rate  Margin  Rest  Margin  Of people  Of count",
+    "all       not tested  2 of 2  0.0%   ±2.5%     -       -     100.0%         -",
+  ]
 }
 
 test "districts are tested though no tracts touch, and can't command the terminal" with scenarios {
   table = "{side_header}a,1,100,0,0,\u{1b}[2J\nc,2,100,0,0,\u{1b}[2J\nd,90,100,0,0,\n"
-  with_files(table, "{three_triangles}\nd,8,8\nd,9,8\nd,8,9\n", () => {
-    report = run_command(by_side).stdout
-    expect report.starts_with("Nothing could be tested") and report.contains("(1 tested)")
-    expect not report.contains("\u{1b}")
-  })
+  report = run_on(table, "{three_triangles}\nd,8,8\nd,9,8\nd,8,9\n", by_side).stdout
+  expect report.starts_with("Nothing could be tested") and report.contains("(1 tested)")
+  expect not report.contains("\u{1b}")
 }
 
 test "a missing column, or names that differ only in case, exit with 1" with scenarios {
@@ -255,10 +252,8 @@ test "a district's p-value is the larger of the shuffles' and the margins'" with
 }
 
 test "a spreadsheet can't run a district's name" with scenarios {
-  with_files("{side_header}a,0,100,3,0,=all\nb,0,100,4,0,=all\n", three_triangles, () => {
-    expect csv.rows(run_command(side_rows).stdout, ',')[1].join(",")
-      == "'=all,not_tested,2,0,0,200,0,0.025,,,"
-  })
+  result = run_on("{side_header}a,0,100,3,0,=all\nb,0,100,4,0,=all\n", three_triangles, side_rows)
+  expect csv.rows(result.stdout, ',')[1].join(",") == "'=all,not_tested,2,0,0,200,0,0.025,,,"
 }
 
 test "no figure of any district changes when the rows are shuffled" (seed: u8) with scenarios {

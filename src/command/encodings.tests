@@ -50,7 +50,7 @@ test "a district's name that isn't UTF-8, or has lost a character, is refused" w
     == refusal_of_encoding(3, "the district's name")
 }
 
-test "so is such an id, even of a tract that isn't studied" with scenarios {
+test "a garbled id is refused, even if its tract isn't studied" with scenarios {
   id = each(town_in_1252, copy "Pe\u{fffd}asco".bytes)
   table = concat([header, "a,1,9,2\n", id, each(",1,9,2", ",,9,", ",0,0,0")])
   expect run_on_table(table, quick) == refusal_of_encoding(3, "the tract's id")

@@ -1,12 +1,12 @@
-// Runs the command on boundaries that share an id, that are bad, or that the table leaves out.
+// Runs the command on boundaries that have gaps, share an id, are bad or aren't in the table.
 import csv
 import random
 import server/scenarios { CommandResult }
-import ../city_files { Kind, grid_city, header }
+import ../city_files { Kind, Outline, corner_rows, full_header, grid_city, header, square_at }
 import ../geojson_files {
   collection, feature, geometry, square_polygon, squares_in_a_row, with_geoid,
 }
-import ../main { method_note, quick, run_on }
+import ../main { method_note, quick, run_on, run_on_city }
 
 pub const by_tract_code = "tracts corners --id-property TRACTCE"
 pub const two_even_tracts = "{header}000100,480,4000,200\n000200,480,4000,200\n"
@@ -77,6 +77,75 @@ table Shape   | geometry: Str                           | corners: List<Text>   
 }
 
 type Extras = List<(Unlisted, Shape, u8)> where it.size <= 5
+
+// Each square is 9 wide, and 1 from the next.
+fn square_with_gaps(x: Int, y: Int) -> Outline {
+  Outline { left: 10 * x, bottom: 10 * y, right: 10 * x + 9, top: 10 * y + 9 }
+}
+
+test "--snap is advised if no two tracts touch" with scenarios {
+  city = grid_city(full_header, 1, 3, (_, _) => "100,1000,0,0", square_with_gaps)
+  expect run_on_city(city, "tracts corners") == CommandResult {
+    stdout: """
+      Nothing could be tested, because no two tracts with estimates touch. If there
+      are gaps between the boundaries, try a larger --snap.
+
+      Not tested, no neighbors: 0000, 0001, 0002
+
+      """,
+  }
+}
+
+test "an area is found across gaps that --snap closes" with scenarios {
+  city = grid_city(
+    full_header,
+    8,
+    8,
+    (x, y) => "{if x < 3 and y >= 5 { 400 } else { 100 }},1000,0,0",
+    square_with_gaps,
+  )
+  command = "tracts corners --snap 1.5 --fdr 0.1 --seed 7 --redraws 20"
+  expect run_on_city(city, command) == CommandResult {
+    stdout: """
+      Found 1 hot area and 0 cold areas.
+      Tested 64 tracts. The overall rate is 14.2%.
+
+      Area   Centered   Tracts  Population   Rate  Margin  Survives
+      hot 1  northwest       6       6,000  40.0%   ±0.0%  20 of 20
+
+      hot 1: 0006, 0007, 0105, 0106, 0107, 0206
+
+      {method_note(64, has_area: true, has_population_moe: true, seed: 7, percent: 10)}
+
+      """,
+  }
+}
+
+test "a tract's rings aren't joined, but each has its neighbors" with scenarios {
+  table = "{header}a,100,1000,40\nb,110,1000,40\nc,90,1000,40\nd,(X),1000,40\n"
+  rings = [("a,1", 0, 0), ("a,2", 0, 4), ("b,1", 0, 2), ("c,1", 1, 4)]
+  rows = rings.map(((id_and_ring, x, y)) => corner_rows(id_and_ring, square_at(x, y)))
+  result = run_on(table, "tract,ring,x,y\n{rows.join("")}", "tracts corners --csv --shuffles 78")
+  expect result.exit_code == 0 and result.stderr.ends_with("--shuffles 79 or more\n")
+  expect result.stdout == """
+    tract,label,area,rate,steadied_rate,neighbors,moran_i,p_value,survival
+    a,not_significant,,0.1,0.1,1,,1,
+    b,no_neighbors,,0.11,0.1,0,,,
+    c,not_significant,,0.09,0.1,1,,1,
+    d,suppressed,,,,,,,
+
+    """
+}
+
+test "an id that has lost its leading zeros is refused, with that advice" with scenarios {
+  corners =
+    "tract,x,y\n" + corner_rows("000100", square_at(0, 0)) + corner_rows("000200", square_at(1, 0))
+  expect run_on("{header}100,10,100,5\n200,12,100,5\n", corners, "tracts corners")
+    == CommandResult {
+      exit_code: 1,
+      stderr: "hotspots: tract 100 has no boundary. Ids have to match exactly, with any leading zeros\n",
+    }
+}
 
 test "boundaries may be GeoJSON" with scenarios {
   features = [("a", "[0,0]"), ("b", "[1,1]")].map(((id, corner)) => {

@@ -1,6 +1,6 @@
 // Checks where the report says that an area is centered.
 import server/scenarios { CommandResult }
-import ../city_files { Kind, Outline, grid_city, header, square_at }
+import ../city_files { Kind, Outline, full_header, grid_city, header, square_at }
 import ../main { method_note, run_on_city }
 
 // A square tract beside the city of `hot_place`, or away from it.
@@ -52,6 +52,31 @@ test "an area in the east is still there when the west is suppressed" with scena
 
 test "an area in the east is still there when the map crosses the 180th meridian" with scenarios {
   expect hot_place(14, _ => false, x => if x < 5 { 175 + x } else { x - 185 }) == "east"
+}
+
+test "a map that's cut in two at 180 and -180 has its east beyond the cut" with scenarios {
+  set_time_limit(120s)
+  city = grid_city(
+    full_header,
+    9,
+    7,
+    (x, y) => "{if x >= 6 and 2 <= y < 5 { 400 } else { 100 }},1000,0,0",
+    (x, y) => square_at(if x < 4 { 176 + x } else { x - 184 }, 50 + y),
+  )
+  expect run_on_city(city, "tracts corners") == CommandResult {
+    stdout: """
+      Found 1 hot area and 0 cold areas.
+      Tested 63 tracts. The overall rate is 14.3%.
+
+      Area   Centered  Tracts  Population   Rate  Margin    Survives
+      hot 1  east           5       5,000  40.0%   ±0.0%  200 of 200
+
+      hot 1: 0603, 0702, 0703, 0704, 0803
+
+      {method_note(63, has_area: true, has_population_moe: true)}
+
+      """,
+  }
 }
 
 test "an area's place doesn't depend on what's suppressed, or on where the city is" (

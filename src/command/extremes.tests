@@ -1,13 +1,18 @@
 // Runs the command on maps that a few extreme tracts dominate.
 import server/scenarios { CommandResult }
-import ../city_files { grid_city, header, side_header }
+import ../city_files { full_header, grid_city, header, side_header }
 import ../main { method_note, run_on_city, side_rows }
 
-// Returns the cells of a tract whose count is `percent` of a round population. From the ninth
-// column on, tracts are five times as large.
-fn uneven_cells(x: Int, y: Int, percent: Int) -> Text {
+// Returns a tract's count and population, where the count is `percent` of a round size. From the
+// ninth column on, tracts are five times as large.
+fn uneven_tract(x: Int, y: Int, percent: Int) -> (Int, Int) {
   size = if x < 8 { 1000 } else { 5000 }
-  "{size * percent / 100},{size + (x + 2 * y) % 5}"
+  (size * percent / 100, size + (x + 2 * y) % 5)
+}
+
+fn uneven_cells(x: Int, y: Int, percent: Int) -> Text {
+  (count, population) = uneven_tract(x, y, percent)
+  "{count},{population}"
 }
 
 fn percent_with_lone_highs(x: Int, y: Int) -> Int {
@@ -98,6 +103,31 @@ test "a real area is found beside lone high tracts, and no false one" with scena
   }
 }
 
+test "an area has to beat noise in each redraw too" with scenarios {
+  set_time_limit(120s)
+  city = grid_city(full_header, 10, 10, (x, y) => match (x, y) {
+    (0..=3, 0..=3) => "70,1000,30,0"
+    (2, 7) | (7, 2) | (7, 7) => "600,1000,30,0"
+    else => "{100 + (3 * x + 5 * y) % 7},1000,30,0"
+  })
+
+  expect run_on_city(city, "tracts corners") == CommandResult {
+    stdout: """
+      Found 0 hot areas and 1 cold area.
+      Tested 100 tracts. The overall rate is 11.3%.
+      Doubtful, lost in half or more of the redraws: cold 1
+
+      Area    Centered   Tracts  Population  Rate  Margin   Survives
+      cold 1  southwest      10      10,000  7.0%  ±0.95%  97 of 200
+
+      cold 1: 0001, 0002, 0100, 0101, 0102, 0103, 0200, 0201, 0202, 0301
+
+      {method_note(100, has_area: true, has_population_moe: true)}
+
+      """,
+  }
+}
+
 test "lone high tracts don't make a district of larger tracts lower" with scenarios {
   city = grid_city(side_header, 12, 12, (x, y) => {
     side = if x >= 10 { "shore" } else { "" }
@@ -105,4 +135,20 @@ test "lone high tracts don't make a district of larger tracts lower" with scenar
   })
 
   expect run_on_city(city, "{side_rows} --shuffles 999").stdout.contains("shore,unclear,24,")
+}
+
+test "lone low tracts don't make a district of larger tracts higher" with scenarios {
+  set_time_limit(120s)
+  city = grid_city(side_header, 12, 12, (x, y) => {
+    (count, population) = uneven_tract(x, y, percent_with_lone_highs(x, y))
+    "{population - count},{population},12,0,{if x >= 10 { "shore" } else { "" }}"
+  })
+
+  expect run_on_city(city, side_rows) == CommandResult {
+    stdout: """
+      district,finding,tracts,suppressed,count,population,rate,margin,rest_rate,rest_margin,p_value
+      shore,unclear,24,0,118846,120046,0.9900038319,0.0004897102,0.973917869,0.0006079052,0.95636
+
+      """,
+  }
 }

@@ -5,6 +5,7 @@ import ../city_files { grid_city }
 import ../main { method_note, quick, run_on, run_on_city, side_rows }
 
 const children_header = "tract,boys,girls,boys_moe,girls_moe,population,population_moe\n"
+const three_part_header = "tract,a,a_moe,b,b_moe,c,c_moe,population,side\n"
 
 const boys_and_girls: List<Text> = [
   "49,46", "53,57", "44,42", "57,50", "49,48", "57,57",
@@ -115,7 +116,7 @@ test "only the largest margin of a tract's zero parts goes into its total" with 
     "0,12,0,15,40,20,1000,v", "0,13,0,13,0,13,1000,w", "30,18,0,24,0,10,1000,x",
     "0,12,0,,50,20,1000,y", "10,12,20,16,0,21,1000,z",
   ]
-  city = grid_city("tract,a,a_moe,b,b_moe,c,c_moe,population,side\n", 5, 1, (x, _) => rows[x])
+  city = grid_city(three_part_header, 5, 1, (x, _) => rows[x])
   expect run_on_city(city, "{side_rows} --count a,b,c") == CommandResult {
     stdout: """
       district,finding,tracts,suppressed,count,population,rate,margin,rest_rate,rest_margin,p_value
@@ -124,6 +125,17 @@ test "only the largest margin of a tract's zero parts goes into its total" with 
       z,not_tested,1,0,30,1000,0.03,0.029,0.0233333333,0.0137194104,
       w,not_tested,1,0,0,1000,0,0.013,0.0333333333,0.0162138487,
       y,not_tested,0,1,,,,,0.025,0.0125871959,
+
+      """,
+  }
+}
+
+test "a zero part may be written as 0.0 or 00" with scenarios {
+  city = grid_city(three_part_header, 1, 1, (_, _) => "0.0,12,00,15,40,20,1000,all")
+  expect run_on_city(city, "{side_rows} --count a,b,c") == CommandResult {
+    stdout: """
+      district,finding,tracts,suppressed,count,population,rate,margin,rest_rate,rest_margin,p_value
+      all,not_tested,1,0,40,1000,0.04,0.025,,,
 
       """,
   }

@@ -1,6 +1,4 @@
-import ./helpers { rectangle }
-
-fn square(x: Int, y: Int) -> Boundary { rectangle(F64(x), F64(y), F64(x + 1), F64(y + 1)) }
+import ./helpers { rectangle, square }
 
 test "x grows to the east, and y to the north" {
   map = List.filled_by(9, at => square(at % 3 - 90, at / 3))

@@ -1,11 +1,8 @@
-import ./helpers { grid }
+import ./helpers { estimate, grid }
 
 // Returns what's ordinary on a map of 100 exact counts, each of 10,000 people.
 fn ordinary_of(count_at: fn(Int) -> Int) -> Ordinary? {
-  estimates = List.filled_by(100, at => {
-    Estimate { count: count_at(at), population: 10_000, count_margin: 0.0, population_margin: 0.0 }
-  })
-
+  estimates = List.filled_by(100, at => estimate(count_at(at), 10_000))
   find_ordinary(estimates, steadying.steady(steadying.rates_of(estimates), grid(10)).scores)
 }
 

@@ -1,13 +1,15 @@
-// Maps for the tests of several modules.
+// Maps and estimates for the tests of several modules.
 import ./boundaries { Boundary, Corner }
 import ./neighbors { Neighbors }
-import ./tracts { Estimate, Tract, Values }
+import ./tracts { Estimate, Margin, People, Tract, Values }
 
 pub fn ring(corners: [(F64, F64)]) -> List<Corner> { corners.map(((x, y)) => Corner { x, y }) }
 
 pub fn rectangle(left: F64, bottom: F64, right: F64, top: F64) -> Boundary {
   Boundary { rings: [ring([(left, bottom), (right, bottom), (right, top), (left, top)])] }
 }
+
+pub fn square(x: Int, y: Int) -> Boundary { rectangle(F64(x), F64(y), F64(x + 1), F64(y + 1)) }
 
 // A square of tracts, numbered row by row, which touch at edges and corners. The islands come last.
 pub fn grid(side: Size, islands: Size = 0) -> Neighbors {
@@ -21,8 +23,17 @@ pub fn grid(side: Size, islands: Size = 0) -> Neighbors {
   Neighbors.of(side * side + islands, pairs)
 }
 
-pub fn known(count: Int, population: Int, count_margin: F64 = 0.0) -> Values {
-  :known(Estimate { count, population, count_margin, population_margin: 0.0 })
+pub fn estimate(
+  count: People,
+  population: People,
+  count_margin: Margin = 0.0,
+  population_margin: Margin = 0.0,
+) -> Estimate {
+  Estimate { count, population, count_margin, population_margin }
+}
+
+pub fn known(count: People, population: People, count_margin: Margin = 0.0) -> Values {
+  :known(estimate(count, population, count_margin))
 }
 
 pub data NamedMap { tracts: List<Tract> = [], names: Map<Text, Text> = Map() }

@@ -1,13 +1,5 @@
-import ./tracts { Margin, People }
-
-fn estimate(
-  count: People,
-  population: People,
-  count_margin: Margin,
-  population_margin: Margin = 0.0,
-) -> Estimate {
-  Estimate { count, population, count_margin, population_margin }
-}
+import ./helpers { estimate }
+import ./tracts { People }
 
 // The margins of these counts out of 1,000, once they're moved to a rate of 10%.
 fn moved_margins(counts: [People], margin_of: fn(F64) -> F64) -> List<F64> {

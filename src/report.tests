@@ -61,7 +61,8 @@ fn sum_of_squares(numbers: [u32]) -> Integer {
   Integer.from_i128(numbers.sum(number => i128(number) * i128(number)))
 }
 
-// This is the ticket's rule, with nothing rounded until the last root.
+// This is the Bureau's formula for a proportion, or for a ratio where that would take the root of a
+// negative number. Nothing is rounded until that root.
 fn exact_margin(rows: [Published]) -> F64 {
   count = Integer.from_int(rows.sum(row => row.count))
   population = Integer.from_int(rows.sum(row => row.population))

@@ -1,7 +1,7 @@
 // Made-up findings, for the tests of what's printed. No two areas or tracts share their figures, so
 // a figure that's printed in the wrong place shows.
 import ./areas { Area }
-import ./helpers { rectangle }
+import ./helpers { square }
 import ./moran { Findings, Label, Local, Method }
 import ./neighbors { Neighbors }
 import ./redrawing { Survival }
@@ -28,14 +28,7 @@ table Sample | count: Int | population: Int | steadied: F64 | score: Int | label
   g | 100  | 500  | 0.21 | 0  | :no_neighbors | 1  | 0  | 20.0
 }
 
-fn Sample.estimate(self) -> Estimate {
-  Estimate {
-    count: @count,
-    population: @population,
-    count_margin: @count_margin,
-    population_margin: 0.0,
-  }
-}
+fn Sample.estimate(self) -> Estimate { helpers.estimate(@count, @population, @count_margin) }
 
 pub fn sample_table() -> Table {
   studied = Sample.all.map(tract => Tract { id: tract.name, values: :known(tract.estimate()) })
@@ -55,7 +48,7 @@ pub fn sample_study() -> Study {
 
   Study {
     members: all.map(tract => Member { id: tract.name, estimate: tract.estimate() }),
-    boundaries: List.filled_by(all.size, at => rectangle(F64(at), 0.0, F64(at + 1), 1.0)),
+    boundaries: List.filled_by(all.size, at => square(at, 0)),
     suppressed_boundaries: [],
     neighbors: Neighbors.of(all.size, [(0, 1), (1, 2), (2, 3), (3, 4), (4, 5)]),
     rates: steadying.rates_of(all.map(tract => tract.estimate())),

@@ -1,8 +1,4 @@
-import ./tracts { Margin, People }
-
-fn rate(count: People, population: People, margin: Margin = 0.0) -> Estimate {
-  Estimate { count, population, count_margin: margin, population_margin: 0.0 }
-}
+import ./helpers { estimate }
 
 fn steady_islands(rates: [Rate]) -> Steadied { steady(rates, Neighbors.of(rates.size, [])) }
 
@@ -10,7 +6,7 @@ fn steady_all(estimates: [Estimate]) -> Steadied { steady_islands(rates_of(estim
 
 test "a rate keeps its published margin beside the one at the overall rate" {
   // At the overall rate of 20%, both margins would be 2 × sqrt(count × 0.8).
-  rates = rates_of([rate(3000, 30_000, 2.0 * 2700.0.sqrt()), rate(5000, 10_000, 100)])
+  rates = rates_of([estimate(3000, 30_000, 2.0 * 2700.0.sqrt()), estimate(5000, 10_000, 100)])
   expect rates.map(found => (found.value, found.population)) == [(0.1, 30_000.0), (0.5, 10_000.0)]
   expect (rates[1].survey_variance.sqrt() * 1.645).is_near(0.01, 1e-12)
   expect (rates[1].typical_variance.sqrt() * 1.645).is_near(0.008, 1e-12)
@@ -19,14 +15,19 @@ test "a rate keeps its published margin beside the one at the overall rate" {
 test "two tracts, worked by hand" {
   // The overall rate is 0.2, the noise is 0.2 × 0.8 / 100 = 0.0016, and the rates' variance is
   // 0.01. So 84% of each difference is kept, and each tract is one standard deviation away.
-  steadied = steady_all([rate(10, 100), rate(30, 100)])
+  steadied = steady_all([estimate(10, 100), estimate(30, 100)])
   expect steadied.overall.is_near(0.2, 1e-12)
   expect steadied.rates[0].is_near(0.116, 1e-12) and steadied.rates[1].is_near(0.284, 1e-12)
   expect steadied.scores == [-1_000_000, 1_000_000]
 }
 
 test "a small tract, or one with a wide margin, is pulled further and scores lower" {
-  steadied = steady_all([rate(2000, 4000), rate(5, 10), rate(2000, 4000, 1500), rate(800, 8000)])
+  steadied = steady_all([
+    estimate(2000, 4000),
+    estimate(5, 10),
+    estimate(2000, 4000, 1500),
+    estimate(800, 8000),
+  ])
   for shaky in [1, 2] {
     expect steadied.overall < steadied.rates[shaky] < steadied.rates[0] - 0.05
     expect 0 < steadied.scores[shaky] < steadied.scores[0]
@@ -34,12 +35,20 @@ test "a small tract, or one with a wide margin, is pulled further and scores low
 }
 
 test "one huge margin doesn't hide the differences among the rest" {
-  expect not steady_all([rate(100, 1000), rate(300, 1000), rate(200, 1000, 1e10)]).is_all_noise
+  expect not steady_all([
+    estimate(100, 1000),
+    estimate(300, 1000),
+    estimate(200, 1000, 1e10),
+  ]).is_all_noise
 }
 
 test "equal rates score nothing, even at 0% and 100%" {
   tenths = each(0, 1, 10)
-  steadied = steady_all([rate(tenths * 3, 30), rate(tenths * 7, 70), rate(tenths * 1100, 11_000)])
+  steadied = steady_all([
+    estimate(tenths * 3, 30),
+    estimate(tenths * 7, 70),
+    estimate(tenths * 1100, 11_000),
+  ])
   expect steadied.is_all_noise and steadied.scores == [0, 0, 0]
 }
 
@@ -58,7 +67,7 @@ test "steadying never overshoots, and a score is on its rate's side" (
 
 test "a low count isn't trusted more than a high one for having a narrower margin" {
   // Both margins are 2 × sqrt(count × (1 - count / population)), and both rates are 20 points off.
-  scores = steady_all([rate(1000, 10_000, 60), rate(5000, 10_000, 100)]).scores
+  scores = steady_all([estimate(1000, 10_000, 60), estimate(5000, 10_000, 100)]).scores
   expect scores == [-1_000_000, 1_000_000]
 }
 

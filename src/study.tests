@@ -1,15 +1,12 @@
 import random
-import ./helpers { known, rectangle }
+import ./helpers { known, square }
 import ./tracts { Values }
 
 const side = 10
 const plan = Plan { method: Method { shuffles: 9999, level: 500, seed: 1 }, redraws: 1, snap: 0.0 }
 
 fn squares(width: Size = side) -> Map<Text, Boundary> {
-  Map.of(List.filled_by(width * width, at => at), at => {
-    (x, y) = (F64(at % width), F64(at / width))
-    ("{at}", rectangle(x, y, x + 1.0, y + 1.0))
-  })
+  Map.of(List.filled_by(width * width, at => at), at => ("{at}", square(at % width, at / width)))
 }
 
 // Studies a square city, whose tracts get their values by column and row.

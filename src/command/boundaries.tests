@@ -8,6 +8,11 @@ import ../geojson_files {
 }
 import ../main { method_note, quick, run_on, run_on_city }
 
+// Each square is 9 wide, and 1 from the next.
+fn square_with_gaps(x: Int, y: Int) -> Outline {
+  Outline { left: 10 * x, bottom: 10 * y, right: 10 * x + 9, top: 10 * y + 9 }
+}
+
 pub const by_tract_code = "tracts corners --id-property TRACTCE"
 pub const two_even_tracts = "{header}000100,480,4000,200\n000200,480,4000,200\n"
 
@@ -77,11 +82,6 @@ table Shape   | geometry: Str                           | corners: List<Text>   
 }
 
 type Extras = List<(Unlisted, Shape, u8)> where it.size <= 5
-
-// Each square is 9 wide, and 1 from the next.
-fn square_with_gaps(x: Int, y: Int) -> Outline {
-  Outline { left: 10 * x, bottom: 10 * y, right: 10 * x + 9, top: 10 * y + 9 }
-}
 
 test "--snap is advised if no two tracts touch" with scenarios {
   city = grid_city(full_header, 1, 3, (_, _) => "100,1000,0,0", square_with_gaps)

@@ -21,6 +21,9 @@ pub table ExtremeCity | people: Int | rate: F64 | sigma: F64 | high: F64 | high_
   many_highs  | 800  | 0.01  | 0.0 | 0.3 | 0.25 | 1
 }
 
+// The scripts in test/ try these, and slow/ tries them all.
+pub const usually_tried: List<ExtremeCity> = [:thin_survey, :survey, :full_count, :tiny_tracts]
+
 // A real area of 5 by 5 tracts. A hot one's true rate is the city's `high`, and a cold one's is 0.
 pub table Block | left: Int | label: Label {
   hot_in_west   | 2         | :hot

@@ -2,6 +2,7 @@
 // to the overall rate.
 import math
 import ./margins
+import ./moved_margins
 import ./neighbors { Neighbors }
 import ./tracts { Estimate }
 
@@ -36,7 +37,7 @@ pub fn rates_of(estimates: [Estimate]) -> List<Rate> {
 
 // Returns the rates, with their margins moved to `overall`, which needn't be that of all of them.
 pub fn rates_around(overall: F64, estimates: [Estimate]) -> List<Rate> {
-  typical_variances = margins.variances_at(overall, estimates)
+  typical_variances = moved_margins.variances_at(overall, estimates)
   List.filled_by(estimates.size, at => Rate {
     value: F64(estimates[at].count) / F64(estimates[at].population),
     population: F64(estimates[at].population),

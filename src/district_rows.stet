@@ -1,9 +1,9 @@
 // The findings as CSV, with a row for each district.
 import csv
 import ./comparing { Comparison }
+import ./csv_cells { number }
 import ./districts { District }
 import ./margins { Sums }
-import ./tract_rows { number }
 
 const columns: List<Text> = [
   "district", "finding", "tracts", "suppressed", "count", "population", "rate", "margin",

@@ -1,4 +1,5 @@
 import big { Integer }
+import ./areas { Area }
 import ./sample { sample_plan, sample_study, sample_table }
 import ./tracts { Estimate, People }
 

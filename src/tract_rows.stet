@@ -1,7 +1,8 @@
 // The findings as CSV, with a row for each tract, to join to a map or open in a spreadsheet.
 import csv
+import ./area_names { name_areas }
+import ./csv_cells { number }
 import ./moran
-import ./report
 import ./study { Plan, Study }
 import ./tracts { Table }
 
@@ -30,9 +31,9 @@ fn blank_row(id: Text, label: Text) -> List<Text> {
 }
 
 fn member_rows(study: Study, plan: Plan) -> Map<Text, List<Text>> {
-  var area_names = List<Text?>.filled(study.members.size, none)
-  for named in report.name_areas(study) {
-    for at in named.area.tracts { area_names[at] = named.name }
+  var area_of = List<Text?>.filled(study.members.size, none)
+  for named in name_areas(study) {
+    for at in named.area.tracts { area_of[at] = named.name }
   }
 
   statistics = moran.statistics(study.neighbors, study.steadied.scores)
@@ -40,11 +41,11 @@ fn member_rows(study: Study, plan: Plan) -> Map<Text, List<Text>> {
   for at, member in study.members {
     p_value =
       study.findings.locals[at].map(local => F64(local.chances) / F64(plan.method.outcomes()))
-    survival = area_names[at].map(_ => F64(study.survival.by_tract[at]) / F64(plan.redraws))
+    survival = area_of[at].map(_ => F64(study.survival.by_tract[at]) / F64(plan.redraws))
     rows[member.id] = [
       member.id,
       study.findings.labels[at].name,
-      area_names[at] else "",
+      area_of[at] else "",
       number(study.rates[at].value),
       number(study.steadied.rates[at]),
       "{study.neighbors.lists[at].size}",
@@ -55,10 +56,4 @@ fn member_rows(study: Study, plan: Plan) -> Map<Text, List<Text>> {
   }
 
   rows
-}
-
-// Ten places are enough to tell the smallest rate or p-value from zero.
-pub fn number(value: F64?, places: Int = 10) -> Text {
-  known = value else return ""
-  known.to_fixed(places).without_trailing_zeros()
 }

@@ -4,7 +4,7 @@ import ./district_shuffles { Group }
 import ./districts { District }
 import ./extremes { Ordinary }
 import ./margins
-import ./moran { Method }
+import ./methods { Method }
 import ./study { Study }
 import ./tracts { Tract }
 
@@ -142,7 +142,7 @@ fn p_values_of(
   for at, district in named {
     if not district.can_be_tested() { continue }
     p_values[at] = PValue {
-      chances: min(2 * (tallies[tested] + 1), method.outcomes()),
+      chances: method.two_sided_chances(tallies[tested]),
       outcomes: method.outcomes(),
       by_margins: p_value_by_margins(district),
     }

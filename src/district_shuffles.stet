@@ -5,7 +5,7 @@
 // most of the map takes all but the first few, so a shuffle never deals more than half of the map.
 import parallel
 import random
-import ./moran { Method }
+import ./methods { Method }
 import ./shuffling
 import ./ties { Deck }
 
@@ -35,9 +35,8 @@ pub fn tally(groups: [Group], rates: [F64], scores: [Int], method: Method) -> Li
     real: total(group.tracts.map(tract => cards[tract])),
   })
 
-  // Each part has its own stream of the seed, below those of the tracts' shuffles and the redraws.
   parts = parallel.filled_by(parallel_parts, part => {
-    var rng = random.stream(method.seed, -1 - part)
+    var rng = method.rng(:district_shuffles(part))
     play(unplayed, cards, (method.shuffles + part) / parallel_parts, edit rng)
   })
 

@@ -9,7 +9,7 @@ import ./district_names
 import ./district_rows
 import ./geojson
 import ./input { BadInput }
-import ./moran { Method }
+import ./methods { Method }
 import ./redrawing { Redraws }
 import ./report
 import ./shuffling { Shuffles }

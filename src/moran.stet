@@ -1,13 +1,11 @@
 // Local Moran statistics, and the label that each tract earns.
 import math
-import random
-import ./correction { Chances, Level }
+import ./correction { Chances }
 import ./extremes { Ordinary }
+import ./methods { Method }
 import ./neighbors { Neighbors }
-import ./shuffling { Shuffles, Tally }
+import ./shuffling { Tally }
 import ./ties
-
-pub data Method { shuffles: Shuffles, level: Level, seed: Int }
 
 // An outlier's surroundings stand out, but it isn't on their side of the overall rate.
 pub type Label = hot | cold | outlier | not_significant | no_neighbors
@@ -17,9 +15,6 @@ pub data Local { score: Int, neighbor_sum: Int, tally: Tally, chances: Chances }
 
 // Both lists have an item for each tract.
 pub data Findings { locals: List<Local?>, labels: List<Label> }
-
-// The real map counts as one of the outcomes, so that no p-value is zero.
-pub fn Method.outcomes(self) -> Chances { @shuffles + 1 }
 
 // With a tract's own score held still, its Moran's I depends only on the sum of its neighbors'. So
 // the shuffles compare those sums. The rates only raise the tallies: where tracts are tied, and
@@ -66,7 +61,7 @@ pub fn test_map(
   }
 
   sums = shuffling.neighbor_sums(neighbors, scores)
-  var rng = random.stream(method.seed, 0)
+  var rng = method.rng(:tract_shuffles)
   tallies = shuffling.tally(neighbors, scores, method.shuffles, edit rng)
   tied = ties.tally(neighbors, rates, method.shuffles)
   by_noise = extremes.tally(ordinary, neighbors, rates, method.shuffles)
@@ -77,7 +72,7 @@ pub fn test_map(
       score: scores[tract],
       neighbor_sum: sums[tract],
       tally,
-      chances: two_sided_chances(tally, method),
+      chances: method.two_sided_chances(tally.in_rarer_tail()),
     }
   })
 
@@ -115,11 +110,6 @@ pub spec fn is_corrected(locals: [Local?], tract: Int, method: Method) -> Bool {
 }
 
 fn p_values(locals: [Local?]) -> List<Chances> { locals.filter_map(local => local?.chances) }
-
-// Both high and low surroundings are looked for, so the rarer tail's odds are doubled.
-fn two_sided_chances(tally: Tally, method: Method) -> Chances {
-  min(2 * (min(tally.as_high, tally.as_low) + 1), method.outcomes())
-}
 
 fn label_of(tested: Local?, cutoff: Chances?) -> Label {
   local = tested else return :no_neighbors

@@ -1,3 +1,4 @@
+import random
 import ./helpers { grid }
 
 const method = Method { shuffles: 9999, level: 500, seed: 1 }
@@ -49,9 +50,9 @@ test "nothing is cold where the surroundings are above the overall rate" {
 }
 
 test "a p-value doubles the rarer tail, and counts the real map" {
-  expect two_sided_chances(Tally { as_high: 0, as_low: 9999 }, method) == 2
-  expect two_sided_chances(Tally { as_high: 9990, as_low: 24 }, method) == 50
-  expect two_sided_chances(Tally { as_high: 9999, as_low: 9999 }, method) == 10_000
+  expect method.two_sided_chances(Tally { as_high: 0, as_low: 9999 }.in_rarer_tail()) == 2
+  expect method.two_sided_chances(Tally { as_high: 9990, as_low: 24 }.in_rarer_tail()) == 50
+  expect method.two_sided_chances(Tally { as_high: 9999, as_low: 9999 }.in_rarer_tail()) == 10_000
 }
 
 test "a random map has tracts that would pass alone, and the correction stops them" {

@@ -4,7 +4,8 @@ import parallel
 import random
 import ./areas { Area }
 import ./extremes { Ordinary }
-import ./moran { Label, Method }
+import ./methods { Method }
+import ./moran { Label }
 import ./neighbors { Neighbors }
 import ./steadying { Rate }
 
@@ -15,8 +16,8 @@ pub data Survival { by_area: List<Int>, by_tract: List<Int> }
 
 const parallel_parts = 32
 
-// Each redraw has its own stream of the seed, from 1 up, so the answer is the same on any machine.
-// They all reuse the real map's shuffles, so that an area is only lost to the margins of error.
+// Every redraw reuses the real map's shuffles, so that an area is only lost to the margins of
+// error.
 pub fn count_survivals(
   areas: [Area],
   rates: [Rate],
@@ -33,7 +34,7 @@ pub fn count_survivals(
     parallel_parts,
     nothing,
     (edit survival, index) => {
-      var rng = random.stream(method.seed, index + 1)
+      var rng = method.rng(:redraw(index))
       redrawn = rates.map(rate => redraw(rate, edit rng))
       scores = steadying.steady(redrawn, neighbors).scores
       findings =

@@ -2,7 +2,8 @@
 // a figure that's printed in the wrong place shows.
 import ./areas { Area }
 import ./helpers { square }
-import ./moran { Findings, Label, Local, Method }
+import ./methods { Method }
+import ./moran { Findings, Label, Local }
 import ./neighbors { Neighbors }
 import ./redrawing { Survival }
 import ./shuffling { Tally }

@@ -70,6 +70,8 @@ fn Tally.add(edit self, shuffled_sum: Int, real_sum: Int, times: Int) {
   if shuffled_sum <= real_sum { @as_low += times }
 }
 
+pub fn Tally.in_rarer_tail(self) -> Int { min(@as_high, @as_low) }
+
 pub fn Tally.at_least(self, least: Tally) -> Tally {
   Tally { as_high: max(@as_high, least.as_high), as_low: max(@as_low, least.as_low) }
 }

@@ -3,7 +3,8 @@ import ./areas { Area }
 import ./boundaries { Boundary }
 import ./extremes { Ordinary }
 import ./input { BadInput }
-import ./moran { Findings, Method }
+import ./methods { Method }
+import ./moran { Findings }
 import ./neighbors { Neighbors }
 import ./redrawing { Redraws, Survival }
 import ./steadying { Rate, Steadied }

@@ -3,7 +3,7 @@ import parallel
 import random
 import ../src/boundaries { Boundary, Corner }
 import ../src/comparing
-import ../src/moran { Method }
+import ../src/methods { Method }
 import ../src/study { Plan, Study }
 import ../src/tracts { Estimate, Tract }
 

@@ -1,5 +1,5 @@
 // Tests each district against the rest of the map.
-import ./correction { Chances }
+import ./correction { Chances, level_scale }
 import ./district_shuffles { Group }
 import ./districts { District }
 import ./extremes { Ordinary }
@@ -77,7 +77,7 @@ spec fn is_tested_if_it_can_be(comparison: Comparison) -> Bool {
 
 // Says that a p-value is within a limit that those of all the tested districts justify.
 spec fn is_corrected(own: PValue?, all: [PValue?], method: Method) -> Bool {
-  steps = 10_000 * all.count(p_value => p_value is not none)
+  steps = level_scale * all.count(p_value => p_value is not none)
   tested = all.map(p_value => in_steps(p_value, steps)).filter_map(p => p)
   in_steps(own, steps) is some(rounded) and any limit in tested {
     rounded <= limit
@@ -170,7 +170,7 @@ fn correct(p_values: [PValue?], method: Method) -> List<Bool> {
   claim result.size == p_values.size
     and every at, p_value in p_values { result[at] == is_corrected(p_value, p_values, method) }
 
-  steps = 10_000 * p_values.count(p_value => p_value is not none)
+  steps = level_scale * p_values.count(p_value => p_value is not none)
   if steps == 0 { return List.filled(p_values.size, false) }
 
   rounded = p_values.map(p_value => in_steps(p_value, steps))

@@ -3,10 +3,13 @@
 
 pub type Chances = Int where it >= 1
 
-// The share of reported tracts or districts that may be false alarms, in hundredths of a percent.
-pub type Level = Int where 1 <= it < 10_000
+pub const level_scale = 10_000
 
-// With `found` of the `tested` tracts reported, p may be at most level × found / tested.
+// The share of reported tracts or districts that may be false alarms, out of `level_scale`.
+pub type Level = Int where 1 <= it < level_scale
+
+// With `found` of the `tested` tracts reported, p may be at most level × found / tested. The scale
+// is written out here, so that a slip in `level_scale` can't change the claims too.
 pub spec fn is_justified(p: Int, outcomes: Int, level: Int, found: Int, tested: Int) -> Bool {
   p * 10_000 * tested <= level * found * outcomes
 }
@@ -34,7 +37,9 @@ pub fn cutoff(p_values: [Chances], outcomes: Chances, level: Level) -> Chances? 
   sorted = p_values.sorted()
   for candidate in reverse sorted {
     found = sorted.partition_point(p => p <= candidate)
-    if i128(candidate) * 10_000 * sorted.size <= i128(level) * found * outcomes { return candidate }
+    if i128(candidate) * level_scale * sorted.size <= i128(level) * found * outcomes {
+      return candidate
+    }
   }
 
   none

@@ -17,7 +17,7 @@ import ./study { Plan }
 import ./tract_rows
 import ./tracts { Table }
 
-type Share = Decimal(4)
+type Share = Decimal(4)  // Its units are those of a `correction.Level`.
 type FalseDiscoveryRate = Share where 0 < it < 1, "must be between 0 and 1, as in 0.05"
 type Distance = F64 where 0.0 <= it <= 1e12, "must be from 0 to 1e12"
 

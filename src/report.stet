@@ -4,6 +4,7 @@ import unicode
 import ./area_names { NamedArea, name_areas }
 import ./comparing { Comparison }
 import ./compass
+import ./correction { level_scale }
 import ./districts { District }
 import ./margins { Sums }
 import ./study { Plan, Study }
@@ -139,8 +140,9 @@ fn method_note(table: Table, study: Study, plan: Plan) -> Text {
   if study.tested() == 0 { return "" }
 
   method = plan.method
+  level_percent = F64(100 * method.level) / F64(level_scale)
   var note = "Method: local Moran tests of steadied rates against {method.shuffles.with_noun("shuffled map", "shuffled maps")} (seed {method.seed}), "
-  note += "corrected for {study.tested().with_commas()} tests at a false discovery rate of {F64(method.level) / 100.0}%."
+  note += "corrected for {study.tested().with_commas()} tests at a false discovery rate of {level_percent}%."
   if not study.areas.is_empty() {
     note += " An area survives a redraw of the estimates if more than half of its tracts keep their label."
   }
@@ -155,7 +157,7 @@ fn method_note(table: Table, study: Study, plan: Plan) -> Text {
 // Returns a warning if there are so few shuffles that one tract couldn't pass the correction alone.
 pub fn warning(study: Study, plan: Plan) -> Text? {
   // The smallest p-value is 2 / (shuffles + 1), and a lone tract needs level / tested.
-  enough = (2 * 10_000 * study.tested()).ceil_div(plan.method.level) - 1
+  enough = (2 * level_scale * study.tested()).ceil_div(plan.method.level) - 1
   if plan.method.shuffles >= enough { return none }
   "with {study.tested().with_commas()} tracts to test, a small area could be missed for lack of shuffles. Use --shuffles {enough} or more"
 }

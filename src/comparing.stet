@@ -2,9 +2,9 @@
 import ./correction { Chances, level_scale }
 import ./district_shuffles { Group }
 import ./districts { District }
-import ./extremes { Ordinary }
 import ./margins
 import ./methods { Method }
+import ./scoring { ScoredMap }
 import ./study { Study }
 import ./tracts { Tract }
 
@@ -51,7 +51,7 @@ pub fn run(
   }
 
   named = districts.gather(names, tracts, study.members)
-  compare(named, study.rates.map(rate => rate.value), study.steadied.scores, study.ordinary, method)
+  compare(named, study.scored, method)
 }
 
 // Says that a higher district's rate is above the rest's, and a lower one's below it.
@@ -91,25 +91,16 @@ spec fn is_corrected(own: PValue?, all: [PValue?], method: Method) -> Bool {
   }
 }
 
-fn compare(
-  named: [District],
-  rates: [F64],
-  scores: [Int],
-  ordinary: Ordinary?,
-  method: Method,
-) -> List<Comparison> {
+fn compare(named: [District], scored: ScoredMap, method: Method) -> List<Comparison> {
   claim every each in result {
     if each.finding is :higher | :lower {
       is_corrected(each.p_value, result.map(other => other.p_value), method)
     }
   } by {
-    prove identical(
-      result.map(other => other.p_value),
-      p_values_of(named, rates, scores, ordinary, method),
-    )
+    prove identical(result.map(other => other.p_value), p_values_of(named, scored, method))
   }
 
-  p_values = p_values_of(named, rates, scores, ordinary, method)
+  p_values = p_values_of(named, scored, method)
   passed = correct(p_values, method)
   List.filled_by(named.size, at => Comparison {
     district: named[at],
@@ -118,22 +109,17 @@ fn compare(
   })
 }
 
-fn p_values_of(
-  named: [District],
-  rates: [F64],
-  scores: [Int],
-  ordinary: Ordinary?,
-  method: Method,
-) -> List<PValue?> {
+fn p_values_of(named: [District], scored: ScoredMap, method: Method) -> List<PValue?> {
   groups = named.filter(district => district.can_be_tested()).map(district => Group {
     tracts: district.members,
     tail: if district.lead() > 0 { :high } else { :low },
   })
 
-  var tallies = district_shuffles.tally(groups, rates, scores, method)
-  if ordinary?.deviations(rates) is some(deviations) {
+  var tallies =
+    district_shuffles.tally(groups, scored.rate_values(), scored.steadied.scores, method)
+  if scored.deviations() is some(deviations) {
     for at, group in groups {
-      least = deviations.least_for_district(group.tracts, method.shuffles)
+      least = deviations.floor_for_district(group.tracts, method.shuffles)
       tallies[at] = max(tallies[at], if group.tail == :high { least.as_high } else { least.as_low })
     }
   }

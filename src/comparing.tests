@@ -1,4 +1,5 @@
 import ./helpers { DrawnTract, known, named_map }
+import ./scoring { scored_as }
 import ./study
 import ./tracts { Values }
 
@@ -10,7 +11,7 @@ fn compared(rows: [(Text, Values)]) -> List<Comparison> {
   members = study.members_of(map.tracts)
   rates = members.map(member => F64(member.estimate.count) / F64(member.estimate.population))
   scores = members.map(member => Int(member.estimate.count))
-  compare(districts.gather(map.names, map.tracts, members), rates, scores, none, method)
+  compare(districts.gather(map.names, map.tracts, members), scored_as(rates, scores), method)
 }
 
 fn sixteen(name: Text, values: Values) -> List<(Text, Values)> { List.filled(16, (name, values)) }

@@ -113,7 +113,7 @@ pub fn Ordinary.deviations(self, rates: [F64]) -> Deviations {
 
 // Returns how many of the shuffles noise alone would put as high as these tracts, and how many as
 // low, leaving out any that are extreme.
-fn Deviations.tally_by_noise(self, tracts: [Size], shuffles: Shuffles) -> Tally {
+fn Deviations.matched_by_noise(self, tracts: [Size], shuffles: Shuffles) -> Tally {
   var sum = 0.0, count = 0
   for tract in tracts {
     sum += @by_tract[tract] else continue
@@ -131,38 +131,32 @@ fn share_of(shuffles: Shuffles, chance: F64) -> Int {
 }
 
 // Returns, for each tract, the least that its tally may be.
-pub fn tally(
-  ordinary: Ordinary?,
-  neighbors: Neighbors,
-  rates: [F64],
-  shuffles: Shuffles,
-) -> List<Tally> {
-  require rates.size == neighbors.lists.size
+pub fn Deviations.floors(self, neighbors: Neighbors, shuffles: Shuffles) -> List<Tally> {
+  require @by_tract.size == neighbors.lists.size
 
-  deviations = ordinary?.deviations(rates) else return List.filled(rates.size, Tally {})
-  var tallies = List<Tally>()
+  var floors = List<Tally>()
   neighbors.each_within_two_steps((tract, nearby) => {
-    tallies.push(deviations.least_for_surroundings(neighbors.lists[tract], nearby, shuffles))
+    floors.push(@floor_for_surroundings(neighbors.lists[tract], nearby, shuffles))
   })
 
-  tallies
+  floors
 }
 
 // Noise can be beaten by the neighbors, or by all who are nearby, since a real area of small tracts
 // may take that many. Extreme neighbors are left to the shuffles, but a lone one is no evidence.
-fn Deviations.least_for_surroundings(
+fn Deviations.floor_for_surroundings(
   self,
   neighbors: [Size],
   nearby: [Size],
   shuffles: Shuffles,
 ) -> Tally {
   if neighbors.count(tract => @by_tract[tract] is none) >= 2 { return Tally {} }
-  @tally_by_noise(neighbors, shuffles).at_most(@tally_by_noise(nearby, shuffles))
+  @matched_by_noise(neighbors, shuffles).at_most(@matched_by_noise(nearby, shuffles))
 }
 
 // Returns the least that a district's tally may be. One with no extreme tract has to beat noise,
 // unless it's so large that few shuffles would deal it none.
-pub fn Deviations.least_for_district(self, tracts: [Size], shuffles: Shuffles) -> Tally {
+pub fn Deviations.floor_for_district(self, tracts: [Size], shuffles: Shuffles) -> Tally {
   if tracts.any(tract => @by_tract[tract] is none) { return Tally {} }
 
   var chance = 1.0
@@ -171,5 +165,5 @@ pub fn Deviations.least_for_district(self, tracts: [Size], shuffles: Shuffles) -
   }
 
   with_none = share_of(shuffles, chance)
-  @tally_by_noise(tracts, shuffles).at_most(Tally { as_high: with_none, as_low: with_none })
+  @matched_by_noise(tracts, shuffles).at_most(Tally { as_high: with_none, as_low: with_none })
 }

@@ -26,39 +26,39 @@ test "a far tract only counts if it outweighs the rest" {
   expect (found is not none) == counts
 }
 
-// Returns the least tally of the middle tract of a row of five, in 10,000 shuffles. Each rate is
+// Returns the floor of the middle tract of a row of five, in 10,000 shuffles. Each rate is
 // that many standard errors of noise from the ordinary one.
-fn middle_tally(errors: [F64], real_variance: F64 = 0.0) -> Tally {
+fn middle_floor(errors: [F64], real_variance: F64 = 0.0) -> Tally {
   ordinary = Ordinary { rate: 0.5, real_variance, noises: List.filled(5, 1e-4) }
   row = Neighbors.of(5, [(0, 1), (1, 2), (2, 3), (3, 4)])
-  tally(ordinary, row, errors.map(error => 0.5 + 0.01 * error), 10_000)[2]
+  ordinary.deviations(errors.map(error => 0.5 + 0.01 * error)).floors(row, 10_000)[2]
 }
 
 test "noise may be beaten by the neighbors, or by all within two steps" {
   // The normal distribution has 7.86% beyond the root of 2, and 2.27% beyond 2.
-  expect middle_tally([-1.0, 1.0, 4.0, 1.0, -1.0]).as_high == 786
-  expect middle_tally([1.0, 1.0, -4.0, 1.0, 1.0]).as_high == 227
-  expect middle_tally([-1.0, -1.0, 0.0, -1.0, -1.0]) == Tally { as_high: 9213, as_low: 227 }
+  expect middle_floor([-1.0, 1.0, 4.0, 1.0, -1.0]).as_high == 786
+  expect middle_floor([1.0, 1.0, -4.0, 1.0, 1.0]).as_high == 227
+  expect middle_floor([-1.0, -1.0, 0.0, -1.0, -1.0]) == Tally { as_high: 9213, as_low: 227 }
 }
 
 test "real differences add at most half to the noise" {
   // The two neighbors are 3 errors out together, beyond which is 0.13%.
   error = 1.5 * 3.0.sqrt()
-  expect middle_tally([0.0, error, 0.0, error, 0.0], real_variance: each(5e-5, 1.0)).as_high == 13
+  expect middle_floor([0.0, error, 0.0, error, 0.0], real_variance: each(5e-5, 1.0)).as_high == 13
 }
 
 test "one extreme neighbor is left out, and two are left to the shuffles" {
-  expect middle_tally([-1.0, 30.0, 0.0, 2.0, -1.0]).as_high == 227
-  expect middle_tally([0.0, 30.0, 0.0, 30.0, 0.0]) == Tally {}
+  expect middle_floor([-1.0, 30.0, 0.0, 2.0, -1.0]).as_high == 227
+  expect middle_floor([0.0, 30.0, 0.0, 30.0, 0.0]) == Tally {}
 }
 
 test "a district with no extreme tract has to beat noise, or be unlikely to have none" {
   ordinary = Ordinary { rate: 0.5, real_variance: 0.0, noises: List.filled(8, 1e-4) }
   deviations = ordinary.deviations([0.49, 0.49, 0.5, 0.5, 0.5, 0.5, 0.9, 0.9])
-  expect deviations.least_for_district([0, 1], 1000) == Tally { as_high: 535, as_low: 78 }
+  expect deviations.floor_for_district([0, 1], 1000) == Tally { as_high: 535, as_low: 78 }
 
   // Only 1 in 28 hands of six has neither extreme tract.
-  expect deviations.least_for_district([0, 1, 2, 3, 4, 5], 1000)
+  expect deviations.floor_for_district([0, 1, 2, 3, 4, 5], 1000)
     == Tally { as_high: 35, as_low: 35 }
-  expect deviations.least_for_district([2, 6], 1000) == Tally {}
+  expect deviations.floor_for_district([2, 6], 1000) == Tally {}
 }

@@ -1,9 +1,9 @@
 // Local Moran statistics, and the label that each tract earns.
 import math
 import ./correction { Chances }
-import ./extremes { Ordinary }
 import ./methods { Method }
 import ./neighbors { Neighbors }
+import ./scoring { ScoredMap }
 import ./shuffling { Tally }
 import ./ties
 
@@ -16,19 +16,11 @@ pub data Local { score: Int, neighbor_sum: Int, tally: Tally, chances: Chances }
 // Both lists have an item for each tract.
 pub data Findings { locals: List<Local?>, labels: List<Label> }
 
-// With a tract's own score held still, its Moran's I depends only on the sum of its neighbors'. So
-// the shuffles compare those sums. The rates only raise the tallies: where tracts are tied, and
-// where noise would explain how they differ from `ordinary`, if the map has extreme tracts.
-pub fn test_map(
-  neighbors: Neighbors,
-  rates: [F64],
-  scores: [Int],
-  ordinary: Ordinary?,
-  method: Method,
-) -> Findings {
-  require rates.size == neighbors.lists.size, scores.size == neighbors.lists.size
+pub fn test_map(neighbors: Neighbors, scored: ScoredMap, method: Method) -> Findings {
+  require scored.rates.size == neighbors.lists.size
+  require scored.steadied.scores.size == neighbors.lists.size
 
-  claim result.labels.size == scores.size and result.locals.size == scores.size
+  claim result.labels.size == neighbors.lists.size and result.locals.size == neighbors.lists.size
 
   // A tract is tested, and can be part of a cluster, only if it has neighbors.
   claim every tract, list in neighbors.lists {
@@ -41,7 +33,9 @@ pub fn test_map(
     if label is :hot | :cold { is_corrected(result.locals, tract, method) }
   }
 
-  claim every tract, label in result.labels { is_on_its_side(label, tract, neighbors, scores) }
+  claim every tract, label in result.labels {
+    is_on_its_side(label, tract, neighbors, scored.steadied.scores)
+  }
 
   // A p-value is twice the share of outcomes in the rarer tail, where the real map is one of them.
   claim every tested in result.locals {
@@ -56,18 +50,17 @@ pub fn test_map(
   claim every tract, tested in result.locals {
     if tested is some(local) and is_corrected(result.locals, tract, method) {
       label = if local.tally.as_high < local.tally.as_low { Label.hot } else { :cold }
-      (result.labels[tract] is :hot | :cold) == is_on_its_side(label, tract, neighbors, scores)
+      (result.labels[tract] is :hot | :cold)
+        == is_on_its_side(label, tract, neighbors, scored.steadied.scores)
     }
   }
 
+  scores = scored.steadied.scores
   sums = shuffling.neighbor_sums(neighbors, scores)
-  var rng = method.rng(:tract_shuffles)
-  tallies = shuffling.tally(neighbors, scores, method.shuffles, edit rng)
-  tied = ties.tally(neighbors, rates, method.shuffles)
-  by_noise = extremes.tally(ordinary, neighbors, rates, method.shuffles)
+  tallies = count_against_tracts(neighbors, scored, method)
   locals: List<Local?> = List.filled_by(scores.size, tract => {
     if neighbors.lists[tract].is_empty() { return none }
-    tally = tallies[tract].at_least(tied[tract]).at_least(by_noise[tract])
+    tally = tallies[tract]
     Local {
       score: scores[tract],
       neighbor_sum: sums[tract],
@@ -78,6 +71,25 @@ pub fn test_map(
 
   cutoff = correction.cutoff(p_values(locals), method.outcomes(), method.level)
   Findings { locals, labels: locals.map(local => label_of(local, cutoff)) }
+}
+
+// Returns, for each tract, how many shuffles count against it in each tail.
+//
+// With a tract's own score held still, its Moran's I depends only on the sum of its neighbors'. So
+// the shuffles compare those sums. Ties and extreme tracts can only raise what they count.
+fn count_against_tracts(neighbors: Neighbors, scored: ScoredMap, method: Method) -> List<Tally> {
+  var rng = method.rng(:tract_shuffles)
+  var tallies = shuffling.tally(neighbors, scored.steadied.scores, method.shuffles, edit rng)
+  raise(edit tallies, ties.floors(neighbors, scored.rate_values(), method.shuffles))
+  if scored.deviations() is some(deviations) {
+    raise(edit tallies, deviations.floors(neighbors, method.shuffles))
+  }
+
+  tallies
+}
+
+fn raise(edit tallies: [Tally], floors: [Tally]) {
+  for tract, floor in floors { tallies[tract] = tallies[tract].at_least(floor) }
 }
 
 // Says that a hot tract and its surroundings both score above zero, which is the overall rate, that

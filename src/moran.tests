@@ -1,11 +1,12 @@
 import random
 import ./helpers { grid }
+import ./scoring { scored_as }
 
 const method = Method { shuffles: 9999, level: 500, seed: 1 }
 
 // The rates are tied just where the scores are.
 fn findings(neighbors: Neighbors, scores: [Int], seed: Int = method.seed) -> Findings {
-  test_map(neighbors, scores.map(score => F64(score)), scores, none, Method { ..method, seed })
+  test_map(neighbors, scored_as(scores.map(score => F64(score)), scores), Method { ..method, seed })
 }
 
 // Scores for a 12 by 12 grid, which are high in its first 4 columns and low in its last 4.

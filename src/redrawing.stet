@@ -3,10 +3,10 @@
 import parallel
 import random
 import ./areas { Area }
-import ./extremes { Ordinary }
 import ./methods { Method }
 import ./moran { Label }
 import ./neighbors { Neighbors }
+import ./scoring { ScoredMap }
 import ./steadying { Rate }
 
 pub type Redraws = Int where it >= 1
@@ -20,13 +20,16 @@ const parallel_parts = 32
 // error.
 pub fn count_survivals(
   areas: [Area],
-  rates: [Rate],
-  ordinary: Ordinary?,
   neighbors: Neighbors,
+  real: ScoredMap,
   method: Method,
   redraws: Redraws,
 ) -> Survival {
-  nothing = Survival { by_area: List.filled(areas.size, 0), by_tract: List.filled(rates.size, 0) }
+  nothing = Survival {
+    by_area: List.filled(areas.size, 0),
+    by_tract: List.filled(real.rates.size, 0),
+  }
+
   if areas.is_empty() { return nothing }
 
   parallel.fold(
@@ -35,10 +38,8 @@ pub fn count_survivals(
     nothing,
     (edit survival, index) => {
       var rng = method.rng(:redraw(index))
-      redrawn = rates.map(rate => redraw(rate, edit rng))
-      scores = steadying.steady(redrawn, neighbors).scores
-      findings =
-        moran.test_map(neighbors, redrawn.map(rate => rate.value), scores, ordinary, method)
+      redrawn = real.redrawn_as(real.rates.map(rate => redraw(rate, edit rng)), neighbors)
+      findings = moran.test_map(neighbors, redrawn, method)
       survival.record(areas, findings.labels)
     },
     (edit survival, take other) => survival.merge(other),

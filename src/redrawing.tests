@@ -1,5 +1,6 @@
 import math
 import ./helpers { grid }
+import ./scoring { without_extremes }
 
 // The rates of a 9 by 9 map whose western third is high.
 fn high_west(standard_error: F64) -> List<Rate> {
@@ -11,6 +12,10 @@ fn high_west(standard_error: F64) -> List<Rate> {
   })
 }
 
+fn scored(rates: [Rate], neighbors: Neighbors) -> ScoredMap {
+  without_extremes(rates, steadying.steady(rates, neighbors))
+}
+
 fn western_area() -> Area {
   Area { label: :hot, tracts: List.filled_by(14, at => 9 * (1 + at / 2) + at % 2) }
 }
@@ -18,7 +23,8 @@ fn western_area() -> Area {
 // Returns how many of 40 redraws the western area survives.
 fn survivals_with(standard_error: F64) -> Int {
   method = Method { shuffles: 1999, level: 500, seed: 1 }
-  count_survivals([western_area()], high_west(standard_error), none, grid(9), method, 40).by_area[0]
+  real = scored(high_west(standard_error), grid(9))
+  count_survivals([western_area()], grid(9), real, method, 40).by_area[0]
 }
 
 test "the survivals are those of one redraw after another, each with its own numbers" {
@@ -28,11 +34,10 @@ test "the survivals are those of one redraw after another, each with its own num
   redrawn = List.filled_by(redraws, index => {
     var rng = random.stream(method.seed, index + 1)
     moved = rates.map(rate => redraw(rate, edit rng))
-    scores = steadying.steady(moved, neighbors).scores
-    moran.test_map(neighbors, moved.map(rate => rate.value), scores, none, method).labels
+    moran.test_map(neighbors, scored(moved, neighbors), method).labels
   })
 
-  expect count_survivals([area], rates, none, neighbors, method, redraws) == Survival {
+  expect count_survivals([area], neighbors, scored(rates, neighbors), method, redraws) == Survival {
     by_area: [redrawn.count(labels => area.tracts.count(tract => labels[tract] == :hot) >= 8)],
     by_tract: List.filled_by(81, tract => {
       redrawn.count(labels => area.tracts.has(tract) and labels[tract] == :hot)

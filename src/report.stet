@@ -37,7 +37,7 @@ fn verdict(study: Study, compared: [Comparison]) -> Text {
 
   hot = study.areas.count(area => area.label == :hot)
   cold = study.areas.size - hot
-  finding = if study.steadied.is_all_noise {
+  finding = if study.scored.steadied.is_all_noise {
     "No hot or cold areas: the rates differ no more, on the whole, than small populations and margins of error would explain."
   } else if study.areas.is_empty() and compared.any(each => each.finding is :higher | :lower) {
     "No hot or cold areas, but see the districts below."
@@ -48,7 +48,7 @@ fn verdict(study: Study, compared: [Comparison]) -> Text {
   }
 
   wrap(finding) + wrap(
-    "Tested {study.tested().with_commas()} tracts. The overall rate is {percent(study.steadied.overall)}."
+    "Tested {study.tested().with_commas()} tracts. The overall rate is {percent(study.scored.steadied.overall)}."
   )
 }
 

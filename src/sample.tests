@@ -6,6 +6,7 @@ import ./methods { Method }
 import ./moran { Findings, Label, Local }
 import ./neighbors { Neighbors }
 import ./redrawing { Survival }
+import ./scoring { without_extremes }
 import ./shuffling { Tally }
 import ./steadying { Steadied }
 import ./study { Member, Plan, Study }
@@ -47,19 +48,19 @@ pub fn sample_study() -> Study {
     Local { score: tract.score, neighbor_sum: 0, tally: Tally {}, chances: tract.chances }
   })
 
+  steadied = Steadied {
+    overall: 0.25,
+    is_all_noise: false,
+    rates: all.map(tract => tract.steadied),
+    scores: all.map(tract => tract.score),
+  }
+
   Study {
     members: all.map(tract => Member { id: tract.name, estimate: tract.estimate() }),
     boundaries: List.filled_by(all.size, at => square(at, 0)),
     suppressed_boundaries: [],
     neighbors: Neighbors.of(all.size, [(0, 1), (1, 2), (2, 3), (3, 4), (4, 5)]),
-    rates: steadying.rates_of(all.map(tract => tract.estimate())),
-    steadied: Steadied {
-      overall: 0.25,
-      is_all_noise: false,
-      rates: all.map(tract => tract.steadied),
-      scores: all.map(tract => tract.score),
-    },
-    ordinary: none,
+    scored: without_extremes(steadying.rates_of(all.map(tract => tract.estimate())), steadied),
     findings: Findings { locals, labels: all.map(tract => tract.label) },
     areas: [
       Area { label: :cold, tracts: [0] },

@@ -1,13 +1,13 @@
 // The whole check, from the table and the boundaries to the areas and their survival.
 import ./areas { Area }
 import ./boundaries { Boundary }
-import ./extremes { Ordinary }
 import ./input { BadInput }
 import ./methods { Method }
 import ./moran { Findings }
 import ./neighbors { Neighbors }
 import ./redrawing { Redraws, Survival }
-import ./steadying { Rate, Steadied }
+import ./scoring { ScoredMap }
+import ./steadying
 import ./touching
 import ./tracts { Estimate, Tract }
 
@@ -22,9 +22,7 @@ pub data Study {
   boundaries: List<Boundary>,
   suppressed_boundaries: List<Boundary>,  // These only show how far the map reaches.
   neighbors: Neighbors,
-  rates: List<Rate>,
-  steadied: Steadied,
-  ordinary: Ordinary?,  // This is none unless a few extreme tracts dominate the map.
+  scored: ScoredMap,
   findings: Findings,
   areas: List<Area>,
   survival: Survival,
@@ -72,14 +70,8 @@ pub fn run(tracts: [Tract], boundaries_by_id: Map<Text, Boundary>, plan: Plan) -
   // The findings are those of testing these very rates by the plan's method, so all that's claimed
   // of `test_map` holds of them.
   claim if succeeds {
-    identical(result.steadied, steadying.steady(result.rates, result.neighbors))
-      and result.findings == moran.test_map(
-        result.neighbors,
-        result.rates.map(rate => rate.value),
-        result.steadied.scores,
-        result.ordinary,
-        plan.method,
-      )
+    identical(result.scored.steadied, steadying.steady(result.scored.rates, result.neighbors))
+      and result.findings == moran.test_map(result.neighbors, result.scored, plan.method)
   }
 
   // Every tract of a reported area has a neighbor, and has passed the correction.
@@ -94,9 +86,9 @@ pub fn run(tracts: [Tract], boundaries_by_id: Map<Text, Boundary>, plan: Plan) -
 
   // Each member's rate is its own count over its own population.
   claim if succeeds {
-    result.rates.size == result.members.size and every at, member in result.members {
+    result.scored.rates.size == result.members.size and every at, member in result.members {
       identical(
-        result.rates[at].value,
+        result.scored.rates[at].value,
         F64(member.estimate.count) / F64(member.estimate.population),
       )
     }
@@ -106,9 +98,13 @@ pub fn run(tracts: [Tract], boundaries_by_id: Map<Text, Boundary>, plan: Plan) -
   // with its rate.
   claim if succeeds {
     every tract, label in result.findings.labels {
-      moran.is_on_its_side(label, tract, result.neighbors, result.steadied.scores)
-        and (if label == :hot { result.rates[tract].value > result.steadied.overall })
-        and (if label == :cold { result.rates[tract].value < result.steadied.overall })
+      moran.is_on_its_side(label, tract, result.neighbors, result.scored.steadied.scores)
+        and (if label == :hot {
+          result.scored.rates[tract].value > result.scored.steadied.overall
+        })
+        and (if label == :cold {
+          result.scored.rates[tract].value < result.scored.steadied.overall
+        })
     }
   }
 
@@ -119,14 +115,10 @@ pub fn run(tracts: [Tract], boundaries_by_id: Map<Text, Boundary>, plan: Plan) -
 
   boundaries = boundaries_of(members, boundaries_by_id)
   neighbors = touching.find_neighbors(boundaries, plan.snap)
-  estimates = members.map(member => member.estimate)
-  rates = steadying.rates_of(estimates)
-  steadied = steadying.steady(rates, neighbors)
-  ordinary = extremes.find_ordinary(estimates, steadied.scores)
-  findings =
-    moran.test_map(neighbors, rates.map(rate => rate.value), steadied.scores, ordinary, plan.method)
+  scored = ScoredMap.of(members.map(member => member.estimate), neighbors)
+  findings = moran.test_map(neighbors, scored, plan.method)
   found = areas.find_areas(neighbors, findings.labels)
-  survival = redrawing.count_survivals(found, rates, ordinary, neighbors, plan.method, plan.redraws)
+  survival = redrawing.count_survivals(found, neighbors, scored, plan.method, plan.redraws)
   suppressed_boundaries = tracts.filter_map(tract => {
     if tract.values == :suppressed { boundaries_by_id.get(tract.id) } else { none }
   })
@@ -136,9 +128,7 @@ pub fn run(tracts: [Tract], boundaries_by_id: Map<Text, Boundary>, plan: Plan) -
     boundaries,
     suppressed_boundaries,
     neighbors,
-    rates,
-    steadied,
-    ordinary,
+    scored,
     findings,
     areas: found,
     survival,

@@ -42,7 +42,7 @@ test "a suppressed district isn't a cold spot, and doesn't lower the overall rat
   study =
     study_city((x, y) => if x < 4 { :suppressed } else { known(190 + 20 * ((x + y) % 2), 1000) })
   expect study.members.size == 60 and study.areas.is_empty()
-  expect study.steadied.overall.is_near(0.2, 1e-12)
+  expect study.scored.steadied.overall.is_near(0.2, 1e-12)
 }
 
 test "a tract that's ringed by suppressed ones has no neighbors" {

@@ -10,8 +10,8 @@ pub type Deck { rates: [F64], sorted: List<F64> }
 
 pub fn Deck.of(rates: [F64]) -> Deck { Deck { rates, sorted: rates.sorted_by(rate => rate) } }
 
-// Returns, for each tract, the ties with its neighbors.
-pub fn tally(neighbors: Neighbors, rates: [F64], shuffles: Shuffles) -> List<Tally> {
+// Returns, for each tract, the least that its tally may be, which is the ties with its neighbors.
+pub fn floors(neighbors: Neighbors, rates: [F64], shuffles: Shuffles) -> List<Tally> {
   require rates.size == neighbors.lists.size
 
   deck = Deck.of(rates)

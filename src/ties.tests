@@ -12,13 +12,13 @@ test "the ties are those of dealing every possible hand" (thirds: [Third; 6]) {
   }
 
   // A tenth of 1,001 is just over 100, and a part of a shuffle isn't counted.
-  found = tally(Neighbors.of(6, [(0, 1), (0, 2), (3, 4)]), rates, 1001)
+  found = floors(Neighbors.of(6, [(0, 1), (0, 2), (3, 4)]), rates, 1001)
   expect found[0].as_high == 1001 * hands.as_high / 10
   expect found[0].as_low == 1001 * hands.as_low / 10
   expect found[5] == Tally {}
 }
 
 test "a rate of minus zero ties with zero" {
-  found = tally(Neighbors.of(3, [(0, 1)]), [0.5, 0.0, -0.0], 100)
+  found = floors(Neighbors.of(3, [(0, 1)]), [0.5, 0.0, -0.0], 100)
   expect found[0] == Tally { as_high: 100, as_low: 100 }
 }

@@ -36,7 +36,7 @@ fn member_rows(study: Study, plan: Plan) -> Map<Text, List<Text>> {
     for at in named.area.tracts { area_of[at] = named.name }
   }
 
-  statistics = moran.statistics(study.neighbors, study.steadied.scores)
+  statistics = moran.statistics(study.neighbors, study.scored.steadied.scores)
   var rows = Map<Text, List<Text>>()
   for at, member in study.members {
     p_value =
@@ -46,8 +46,8 @@ fn member_rows(study: Study, plan: Plan) -> Map<Text, List<Text>> {
       member.id,
       study.findings.labels[at].name,
       area_of[at] else "",
-      number(study.rates[at].value),
-      number(study.steadied.rates[at]),
+      number(study.scored.rates[at].value),
+      number(study.scored.steadied.rates[at]),
       "{study.neighbors.lists[at].size}",
       number(statistics[at], places: 4),
       number(p_value),

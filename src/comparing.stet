@@ -115,20 +115,12 @@ fn p_values_of(named: [District], scored: ScoredMap, method: Method) -> List<PVa
     tail: if district.lead() > 0 { :high } else { :low },
   })
 
-  var tallies =
-    district_shuffles.tally(groups, scored.rate_values(), scored.steadied.scores, method)
-  if scored.deviations() is some(deviations) {
-    for at, group in groups {
-      least = deviations.floor_for_district(group.tracts, method.shuffles)
-      tallies[at] = max(tallies[at], if group.tail == :high { least.as_high } else { least.as_low })
-    }
-  }
-
+  counts = district_shuffles.count_against(groups, scored, method)
   var p_values = List<PValue?>.filled(named.size, none), tested = 0
   for at, district in named {
     if not district.can_be_tested() { continue }
     p_values[at] = PValue {
-      chances: method.two_sided_chances(tallies[tested]),
+      chances: method.two_sided_chances(counts[tested]),
       outcomes: method.outcomes(),
       by_margins: p_value_by_margins(district),
     }

@@ -6,10 +6,9 @@
 import parallel
 import random
 import ./methods { Method }
-import ./shuffling
+import ./scoring { ScoredMap }
+import ./shuffling { Tail, Tally }
 import ./ties { Deck }
-
-pub type Tail = high | low
 
 // A district's tracts, by their positions on the map, and the tail to count for them.
 pub data Group { tracts: List<Size>, tail: Tail }
@@ -24,11 +23,40 @@ data Contest { size: Size, tail: Tail, real: Hand, same_rates: Int = 0, as_far_o
 
 const parallel_parts = 32
 
-// Returns, for each group, how many shuffles were at least as high as it is, or at least as low.
-pub fn tally(groups: [Group], rates: [F64], scores: [Int], method: Method) -> List<Size> {
-  require rates.size == scores.size
+// Returns, for each group, how many shuffles count against it in its tail. Ties and extreme tracts
+// can only raise what the shuffles count.
+pub fn count_against(groups: [Group], scored: ScoredMap, method: Method) -> List<Size> {
+  require scored.rates.size == scored.steadied.scores.size
 
-  cards = cards_of(rates, scores)
+  rates = scored.rate_values()
+  contests = play_in_parallel(groups, cards_of(rates, scored.steadied.scores), method)
+  deck = Deck.of(rates)
+  deviations = scored.deviations()
+  List.filled_by(groups.size, at => {
+    Group { tracts, tail } = groups[at]
+    has_one_rate = tracts.all(tract => rates[tract] == rates[tracts[0]])
+    of_one_rate = deck.ties_with(tracts, none, method.shuffles).in_tail(tail)
+    floor = deviations?.floor_for_district(tracts, method.shuffles) else Tally {}
+    max(contests[at].count_with_ties(of_one_rate, has_one_rate), floor.in_tail(tail))
+  })
+}
+
+// Hands of a single rate are worked out, as for tracts. If the group has just one rate, those are
+// all of its ties.
+fn Contest.count_with_ties(self, of_one_rate: Int, has_one_rate: Bool) -> Int {
+  if has_one_rate { return @as_far_out + of_one_rate }
+  max(@as_far_out + @same_rates, of_one_rate)
+}
+
+// Returns each tract as a hand of one.
+fn cards_of(rates: [F64], scores: [Int]) -> List<Hand> {
+  List.filled_by(rates.size, tract => {
+    var rng = random.new(rates[tract].bits())
+    Hand { score: scores[tract], marks: rng.next() }
+  })
+}
+
+fn play_in_parallel(groups: [Group], cards: [Hand], method: Method) -> List<Contest> {
   unplayed = groups.map(group => Contest {
     size: group.tracts.size,
     tail: group.tail,
@@ -40,28 +68,10 @@ pub fn tally(groups: [Group], rates: [F64], scores: [Int], method: Method) -> Li
     play(unplayed, cards, (method.shuffles + part) / parallel_parts, edit rng)
   })
 
-  deck = Deck.of(rates)
-  List.filled_by(groups.size, at => {
-    group = groups[at]
-    as_far_out = parts.sum(part => part[at].as_far_out)
-    tied = deck.ties_with(group.tracts, none, method.shuffles)
-    of_one_rate = if group.tail == :high { tied.as_high } else { tied.as_low }
-
-    // Hands of a single rate are worked out, as for tracts. If the group has just one rate, those
-    // are all of its ties.
-    if group.tracts.all(tract => rates[tract] == rates[group.tracts[0]]) {
-      return as_far_out + of_one_rate
-    }
-
-    max(as_far_out + parts.sum(part => part[at].same_rates), of_one_rate)
-  })
-}
-
-// Returns each tract as a hand of one.
-fn cards_of(rates: [F64], scores: [Int]) -> List<Hand> {
-  List.filled_by(rates.size, tract => {
-    var rng = random.new(rates[tract].bits())
-    Hand { score: scores[tract], marks: rng.next() }
+  List.filled_by(groups.size, at => Contest {
+    ..unplayed[at],
+    same_rates: parts.sum(part => part[at].same_rates),
+    as_far_out: parts.sum(part => part[at].as_far_out),
   })
 }
 

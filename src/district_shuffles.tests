@@ -1,3 +1,5 @@
+import ./scoring { scored_as }
+
 type Half = Int where 0 <= it <= 2  // There are few rates and scores, so that they often tie.
 type Score = Int where -3 <= it <= 3
 data Drawn { halves: Half, score: Score, is_inside: Bool }
@@ -37,7 +39,7 @@ test "the tallies of a district and of its rest approach the exact odds" (
     Group { tracts: everyone.filter(tract => drawn[tract].is_inside), tail },
     Group { tracts: everyone.filter(tract => not drawn[tract].is_inside), tail: rest_tail },
   ].filter(group => not group.tracts.is_empty())
-  for at, found in tally(groups, rates, scores, method) {
+  for at, found in count_against(groups, scored_as(rates, scores), method) {
     // This is over five standard errors, and less than one hand in 35.
     expect (F64(found) / 20_000.0).is_near(exact_share(groups[at], rates, scores), 0.02)
   }
@@ -46,7 +48,10 @@ test "the tallies of a district and of its rest approach the exact odds" (
 test "every shuffle that's asked for is dealt, once" (extra: u8, tail: Tail) {
   shuffles = Int(extra) + 1
   group = Group { tracts: [0, 1], tail }
-  expect tally([group], [0.1, 0.2, 0.3], [0, 0, 0], Method { ..method, shuffles }) == [shuffles]
+  expect count_against([group], scored_as([0.1, 0.2, 0.3], [0, 0, 0]), Method {
+    ..method,
+    shuffles,
+  }) == [shuffles]
 }
 
 test "one high tract doesn't set a district apart, though its zeros score above the other zeros" {
@@ -54,16 +59,18 @@ test "one high tract doesn't set a district apart, though its zeros score above 
   rates = List.filled_by(40, tract => if tract == 0 { 0.3 } else { 0.0 })
   scores = List.filled_by(40, tract => if tract == 0 { 90 } else if tract < 20 { -1 } else { -2 })
   group = Group { tracts: List.filled_by(20, tract => tract), tail: :high }
-  expect (tally([group], rates, scores, method)[0] - 10_000).abs() < 280
+  expect (count_against([group], scored_as(rates, scores), method)[0] - 10_000).abs() < 280
 }
 
 test "the seed chooses the shuffles" {
   group = Group { tracts: [1, 2], tail: :high }
   found = [1, 1, 2].map(seed => {
-    tally([group], [0.1, 0.2, 0.3, 0.4], [1, 2, 3, 4], Method { ..method, seed })
+    count_against([group], scored_as([0.1, 0.2, 0.3, 0.4], [1, 2, 3, 4]), Method { ..method, seed })
   })
 
   expect found[0] == found[1] and found[0] != found[2]
 }
 
-test "there may be no groups" { expect tally([], [0.5], [0], method) == [] }
+test "there may be no groups" {
+  expect count_against([], scored_as([0.5], [0]), method) == []
+}

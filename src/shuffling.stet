@@ -9,6 +9,8 @@ import ./neighbors { Neighbors }
 
 pub type Shuffles = Int where 1 <= it <= 1_000_000_000
 
+pub type Tail = high | low
+
 // How many shuffles gave a tract's neighbors a sum at least as high as their real one, and how many
 // at least as low. A tie counts as both.
 pub data Tally { as_high: Int = 0, as_low: Int = 0 }
@@ -68,6 +70,10 @@ pub fn deal(edit deck: [Int], count: Int, edit rng: random.Rng) {
 fn Tally.add(edit self, shuffled_sum: Int, real_sum: Int, times: Int) {
   if shuffled_sum >= real_sum { @as_high += times }
   if shuffled_sum <= real_sum { @as_low += times }
+}
+
+pub fn Tally.in_tail(self, tail: Tail) -> Int {
+  if tail == :high { @as_high } else { @as_low }
 }
 
 pub fn Tally.in_rarer_tail(self) -> Int { min(@as_high, @as_low) }

@@ -107,6 +107,13 @@ test "a mistake in a part is refused by its column, even beside a suppressed one
     == `line 2: girls_moe has to be from 0 to 10 billion, but is "-12"`
 }
 
+test "of several mistakes, a count's comes first, then the population's, then a margin's" {
+  expect mistake_in_total("5,?,?,?,?").starts_with("line 2: girls has")
+  expect mistake_in_total("1e10,1,?,?,?") == "line 2: the count is more than any population"
+  expect mistake_in_total("5,5,?,?,?").starts_with("line 2: population has")
+  expect mistake_in_total("5,5,?,?,1").starts_with("line 2: boys_moe has")
+}
+
 test "a total and its margin have the limits of a single count" {
   expect mistake_in_total("60,41,9,{each("12", "**")},100")
     == "line 2: the count, 101, is more than the population, 100"

@@ -9,7 +9,7 @@ const max_people = 10_000_000_000
 pub type People = Int where 0 <= it <= max_people
 
 // A margin of error at 90% confidence, as the Census Bureau publishes it.
-pub type Margin = F64 where 0.0 <= it <= 1e10
+pub type Margin = F64 where 0.0 <= it <= F64(max_people)
 
 pub data Estimate {
   count: People,
@@ -140,7 +140,7 @@ fn read_tract(row: Row, columns: [CountColumn], earlier_ids: Set<Text>) -> Tract
 fn read_values(row: Row, columns: [CountColumn]) -> Values {
   total = read_total(row, columns)
   population = read_people("population", row.cells["population"])
-  count_margin = read_total_margin(row, columns)
+  count_margin = read_total_margin(row, total.parts)
   population_margin: Margin? = if row.cells.get("population_moe") is some(cell) {
     read_number("population_moe", cell)
   } else {
@@ -162,10 +162,16 @@ fn read_values(row: Row, columns: [CountColumn]) -> Values {
   })
 }
 
+// One of the counts that add up to a tract's, which is none if it's suppressed.
+data Part { column: read CountColumn, count: People? }
+
 // If a part is suppressed, the sum of the others is only the least that the count could be.
-data Total { least: People, is_complete: Bool }
+data Total { parts: List<Part>, least: People, is_complete: Bool }
+
+spec fn columns_of(parts: [Part]) -> [CountColumn] { parts.map(part => part.column) }
 
 fn read_total(row: Row, columns: [CountColumn]) -> Total {
+  claim if succeeds { columns_of(result.parts) == columns }
   claim if succeeds {
     if result.is_complete {
       is_total(row, columns, result.least)
@@ -174,54 +180,52 @@ fn read_total(row: Row, columns: [CountColumn]) -> Total {
     }
   }
 
-  var sum = 0, is_complete = true
+  var parts = List<Part>(), sum = 0, is_complete = true
   for column in columns {
-    match read_people(column.count, row.cells[column.count]) {
-      some(part) => sum += part
+    count = read_people(column.count, row.cells[column.count])
+    parts.push(Part { column, count })
+    match count {
+      some(people) => sum += people
       none => is_complete = false
     }
   }
 
   least = People.of(sum) else fail BadInput { message: "the count is more than any population" }
-  Total { least, is_complete }
+  Total { parts, least, is_complete }
 }
 
-// Returns none if any part's margin is suppressed.
-fn read_total_margin(row: Row, columns: [CountColumn]) -> Margin? {
+// Returns none if any part's margin is suppressed, though the others are still checked.
+fn read_total_margin(row: Row, parts: [Part]) -> Margin? {
   claim if succeeds {
     match result {
-      some(margin) => is_total_margin(row, columns, margin)
-      none => any column in columns { not is_number(row, column.margin) }
+      some(margin) => is_total_margin(row, columns_of(parts), margin)
+      none => any column in columns_of(parts) { not is_number(row, column.margin) }
     }
   }
 
-  parts = columns.map(column => read_number(column.margin, row.cells[column.margin]))
-  var known = List<Margin>()
-  for part in parts { known.push(try part) }
-  is_zero = columns.map(column => row.cells[column.count].to_float() == 0.0)
-  margin = margins.of_total(with_one_zero(known, is_zero))
-  Margin.of(margin)
-    else fail BadInput { message: "the count's margin, {margin}, is over 10 billion" }
-}
+  var kept = List<Margin>(), of_zeros = List<Margin>(), is_complete = true
+  for at, part in parts {
+    invariant is_complete == every done in parts[..at] { is_number(row, done.column.margin) }
+    invariant if is_complete { kept.size + of_zeros.size == at }
+    invariant if parts is [only] {
+      (every margin in kept { spells(row, only.column.margin, margin) })
+        and every margin in of_zeros { spells(row, only.column.margin, margin) }
+    }
 
-// Of the margins of parts whose count is zero, this keeps only the widest. Many of those together
-// would hide a rare thing.
-fn with_one_zero(parts: [Margin], is_zero: [Bool]) -> List<Margin> {
-  require parts.size == is_zero.size
-
-  claim if parts is [only] { result is [kept] and kept == only }
-
-  var kept = List<Margin>(), widest: Margin? = none
-  for at, margin in parts {
-    if not is_zero[at] {
-      kept.push(margin)
-    } else if widest is not some(earlier) or margin > earlier {
-      widest = margin
+    match read_number(part.column.margin, row.cells[part.column.margin]) {
+      some(margin) if part.count == 0 => of_zeros.push(margin)
+      some(margin) => kept.push(margin)
+      none => is_complete = false
     }
   }
 
-  if widest is some(margin) { kept.push(margin) }
-  kept
+  if not is_complete { return none }
+
+  // Only the widest of the zeros' margins goes in, since many together would hide a rare thing.
+  if of_zeros.max_by(margin => margin) is some(widest) { kept.push(widest) }
+  combined = margins.of_total(kept)
+  Margin.of(combined)
+    else fail BadInput { message: "the count's margin, {combined}, is over 10 billion" }
 }
 
 // A whole number may be written as 12.0, as it is by tools that store a column with gaps as floats.
@@ -231,10 +235,10 @@ fn read_people(column: Str, cell: Str) -> People? {
   fail BadInput { message: "{column} has to be a whole number, but is \"{cell}\"" }
 }
 
-// Returns none if the value is suppressed.
-fn read_number(column: Str, cell: Str) -> Margin? {
+// Returns a number from 0 to `max_people`, or none if the value is suppressed.
+fn read_number(column: Str, cell: Str) -> F64? {
   if cell.to_float() is some(number) {
-    if 0.0 <= number <= 1e10 { return number }
+    if 0.0 <= number <= F64(max_people) { return number }
     if suppression_codes.has(number) { return none }
     fail BadInput { message: "{column} has to be from 0 to 10 billion, but is \"{cell}\"" }
   }

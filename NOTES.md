@@ -50,6 +50,7 @@ There are none.
 - A listed tract's bad boundary is refused even if the tract is suppressed or has no people. So is its
   id on features of different tracts, even if one has no geometry. Of several such ids, the first in
   order of id is named.
+- GeoJSON of 1 GiB or more is refused.
 - A corner with a blank tract is refused, and so is an item of `features` that isn't an object.
 - An id or a `GEOID` that's null or blank counts as none. Properties agree if they have the same names
   and values, in any order, so `1` agrees with `1.0`, but a null doesn't agree with a missing property.

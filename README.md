@@ -196,9 +196,9 @@ exception is 0% among the tracts of 100 to 200 people, most of which are zero an
    its margin (empirical Bayes). Its score is the difference that's left, in its own standard
    deviations (Assunção and Reis). Margins grow with the count, so each is first moved to what it
    would have been at the overall rate. Otherwise a count that's low by luck would look precise.
-3. Each tract's local Moran statistic is compared, in both directions, with 99,999 shuffled maps.
-   That statistic compares a tract with its neighbors. A shuffle that ties counts against the tract,
-   so a patch of zeros isn't cold if most of the map is zero too.
+3. Each tract's local Moran statistic, which measures how alike it and its neighbors are, is compared in
+   both directions with 99,999 shuffled maps. A shuffle that ties counts against the tract, so a patch
+   of zeros isn't cold if most of the map is zero too.
    If a few extreme tracts account for most of the map's variation, a p-value is also at least the
    chance that noise would put the other neighbors so far from the ordinary tracts' rate, or all those
    within two steps if that's less likely. With two or more extreme neighbors, the shuffles decide.
